@@ -1,0 +1,22 @@
+# Notes
+
+## Open questions about the spec
+- **Can an end be infinite?** The spec says "any interval", but no real number is uniform over an
+  endless one, and no finite grid spans it. So the weighted mode and the grid refuse an infinite end.
+  Counting and the equally likely mode accept one, and cover the finite floats.
+- **Which way is the real number rounded?** To the nearest float by default, since that gives every
+  permitted float a chance. A caller can ask for down or up. Then the included end that nothing
+  rounds to has probability 0, unless it's the interval's only float.
+- **What becomes of an excluded end's share?** The draw starts again, so the share is spread over the
+  other floats in proportion. It isn't handed to the end's neighbor.
+- **Which grid?** The finest one whose points are all floats: the multiples of the widest gap between
+  two neighboring permitted floats. An included end that isn't such a multiple isn't on the grid.
+
+## Rules that must always hold
+1. A draw is always finite, lies in my interval, and never equals an end that I excluded.
+2. Each float comes up exactly as often as its mode says: as often as a uniform real number rounds to
+   it, or as often as every other float, or as often as every other point of an evenly spaced grid.
+3. The probability that's reported for a result is exactly the chance of drawing it.
+4. An interval with no permitted float is refused, and one that has a permitted float isn't.
+5. A count of floats is exact, and 0 and -0 count as one.
+6. If my bits run out, I'm told so. I never get a guess.

@@ -1,0 +1,3 @@
+// Draws floating-point numbers from any interval, with each representable value properly weighted.
+
+pub module
