@@ -1,0 +1,56 @@
+// The package's promises, in terms of the floats' own comparisons and not of ranks. Each is a
+// function that makes the calls that a user would. Nothing imports this file.
+import ./everyfloat { End, Interval }
+import ./src/ranks { Ranked }
+
+// What it means for an interval to permit a float.
+spec fn permits<T: Ranked + Number>(low: End<T>, high: End<T>, x: T) -> Bool {
+  is_above = match low {
+    :included(end) => end <= x
+    :excluded(end) => end < x
+  }
+
+  is_below = match high {
+    :included(end) => x <= end
+    :excluded(end) => x < end
+  }
+
+  F64(x).is_finite() and is_above and is_below
+}
+
+// An interval that's refused permits no float at all, since `x` may be any. One that's accepted has
+// just the floats that its ends permit, of which there's at least one.
+fn interval_is_right<T: Ranked + Number>(low: End<T>, high: End<T>, x: T) -> Interval<T>? {
+  claim if result is none { not permits(low, high, x) }
+  claim if result is some(interval) { interval.has(x) == permits(low, high, x) }
+  claim if result is some(interval) {
+    permits(low, high, interval.first()) and permits(low, high, interval.last())
+  }
+
+  claim if result is some(interval) {
+    interval.has(x) == (interval.first() <= x <= interval.last())
+  }
+
+  Interval.new(low, high) catch _ { return none }
+}
+
+// Leaving out an interval's least float lowers its count by exactly one. With the claims above,
+// that fixes every count, by induction.
+fn count_is_right<T: Ranked + Number>(low: End<T>, high: End<T>) -> Bool {
+  claim result
+
+  interval = Interval.new(low, high) catch _ { return true }
+  rest = Interval.new(:excluded(interval.first()), high) catch _ { return interval.count() == 1 }
+  interval.count() == rest.count() + 1
+}
+
+// A generic function is proved for the types that it's called with.
+pub fn for_f64(low: End<F64>, high: End<F64>, x: F64) {
+  _ = interval_is_right(low, high, x)
+  _ = count_is_right(low, high)
+}
+
+pub fn for_f32(low: End<F32>, high: End<F32>, x: F32) {
+  _ = interval_is_right(low, high, x)
+  _ = count_is_right(low, high)
+}
