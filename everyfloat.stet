@@ -2,8 +2,10 @@
 
 pub module
 
-import ./src/ranks { Ranked }
+import ./src/choice { Choice }
+import ./src/ranks { Rank, Ranked }
 import ./src/span { Span }
+import ./src/words { Width, WordReader }
 
 pub type End<T: Ranked> = included(T) | excluded(T)
 
@@ -70,3 +72,35 @@ pub fn Interval.first(self) -> T { T.from_rank(@span.first) }
 
 // The greatest float that the interval permits.
 pub fn Interval.last(self) -> T { T.from_rank(@span.last) }
+
+// Makes every permitted float equally likely. Floats crowd together near zero, so most draws from a
+// wide interval are far smaller than its ends.
+pub fn Interval.equally_likely(self) -> Sampler<T> {
+  Sampler { span: @span, mode: :equal(Choice.new(@count())) }
+}
+
+// A way to draw from an interval. It never changes, so make it once and draw from it many times.
+pub type Sampler<T: Ranked> { span: Span<T>, mode: Mode }
+
+type Mode = equal(Choice)
+
+// Draws a float, with bits from a generator that returns 64 random bits at each call. Most draws
+// call it once, and the bits that are left over are dropped. If it fails, so does the draw.
+pub fn Sampler.draw<T: Ranked, E>(self, next_word: fn() -> u64 fails E) -> T fails E {
+  var reader = WordReader.new()
+  @draw_bits(width => reader.read(width, next_word))
+}
+
+inline fn Sampler.draw_bits<T: Ranked, E>(self, read_bits: fn(Width) -> u64 fails E) -> T fails E {
+  loop {
+    if @attempt(read_bits) is some(rank) { return T.from_rank(rank) }
+  }
+}
+
+// Returns none if the bits were rejected, and the draw has to start again with new ones.
+inline fn Sampler.attempt<T: Ranked, E>(self, read_bits: fn(Width) -> u64 fails E) -> Rank?
+    fails E {
+  match @mode {
+    :equal(choice) => @span.rank_at(try choice.attempt(read_bits))
+  }
+}

@@ -11,3 +11,10 @@ pub fn Span.has(self, rank: Int) -> Bool { @first <= rank <= @last }
 
 // The difference of two ranks may not fit in an Int.
 pub fn Span.count(self) -> u64 { u64(i128(@last) - @first + 1) }
+
+// The rank of the permitted float that has `index` others below it.
+pub fn Span.rank_at(self, index: u64) -> Rank {
+  require index < @count()
+
+  Int(i128(@first) + index)
+}
