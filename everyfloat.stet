@@ -5,7 +5,11 @@ pub module
 import ./src/choice { Choice }
 import ./src/ranks { Rank, Ranked }
 import ./src/span { Span }
+import ./src/supply
 import ./src/words { Width, WordReader }
+
+pub type Bits = supply.Bits
+pub type OutOfBits = supply.OutOfBits
 
 pub type End<T: Ranked> = included(T) | excluded(T)
 
@@ -89,6 +93,23 @@ type Mode = equal(Choice)
 pub fn Sampler.draw<T: Ranked, E>(self, next_word: fn() -> u64 fails E) -> T fails E {
   var reader = WordReader.new()
   @draw_bits(width => reader.read(width, next_word))
+}
+
+// Draws a float from a limited supply of bits, and uses up only those that it reads. If there are
+// too few, it uses none. So after `bits.add(more)`, the next call finishes the same draw. Starting
+// afresh would have favored the results that need fewer bits.
+pub fn Sampler.draw_from(self, edit bits: Bits) -> T fails OutOfBits {
+  claim if fails { identical(bits, old bits) }
+
+  var offset = 0
+  x = @draw_bits(width => {
+    value = supply.peek(bits, offset, width)
+    offset += width
+    value
+  })
+
+  supply.skip(edit bits, offset)
+  x
 }
 
 inline fn Sampler.draw_bits<T: Ranked, E>(self, read_bits: fn(Width) -> u64 fails E) -> T fails E {

@@ -1,4 +1,4 @@
-import everyfloat { Interval }
+import everyfloat { Bits, Interval, OutOfBits }
 import random
 
 const infinity = F64.infinity()
@@ -27,4 +27,18 @@ test "a generator's failure is the draw's" {
 
 test "an interval of one float needs no bits" {
   expect Interval.closed(3.5, 3.5).equally_likely().draw(unplugged) == 3.5
+}
+
+test "a draw uses up only the bits that it reads, and none if there are too few" {
+  // This has eight floats, so each draw reads three bits.
+  sampler = Interval.closed(0.0, 7.0 * 5e-324).equally_likely()
+  var bits = Bits.new([0b101_010_11])
+  expect sampler.draw_from(edit bits) == 5.0 * 5e-324
+  expect sampler.draw_from(edit bits) == 2.0 * 5e-324
+  expect sampler.draw_from(edit bits) fails OutOfBits {}
+  expect bits.remaining() == 2
+  bits.add([0])
+  expect sampler.draw_from(edit bits) == 6.0 * 5e-324
+  expect bits.remaining() == 7
+  expect "{OutOfBits {}}" == "there aren't enough bits left to finish the draw"
 }
