@@ -3,6 +3,7 @@
 pub module
 
 import ./src/choice { Choice }
+import ./src/probability { impossible, one_in }
 import ./src/ranks { Rank, Ranked }
 import ./src/span { Span }
 import ./src/supply
@@ -10,6 +11,7 @@ import ./src/words { Width, WordReader }
 
 pub type Bits = supply.Bits
 pub type OutOfBits = supply.OutOfBits
+pub type Probability = probability.Probability
 
 pub type End<T: Ranked> = included(T) | excluded(T)
 
@@ -110,6 +112,16 @@ pub fn Sampler.draw_from(self, edit bits: Bits) -> T fails OutOfBits {
 
   supply.skip(edit bits, offset)
   x
+}
+
+// The exact chance that a draw from random bits is `x`. It's 0 for what the interval doesn't
+// permit.
+pub fn Sampler.probability(self, x: T) -> Probability {
+  rank = x.rank() else return impossible()
+  if not @span.has(rank) { return impossible() }
+  match @mode {
+    :equal(choice) => one_in(choice.count)
+  }
 }
 
 inline fn Sampler.draw_bits<T: Ranked, E>(self, read_bits: fn(Width) -> u64 fails E) -> T fails E {

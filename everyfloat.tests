@@ -1,0 +1,149 @@
+// Checks distributions exactly, by trying every sequence of bits that an attempt can read. A draw
+// repeats attempts until one is accepted, so its chances are in proportion to an attempt's.
+import big { Nat }
+import ./src/probability { ratio }
+
+// A format that's small enough to try all of its intervals. It has 2^digits subnormal floats from 0
+// up, and then as many floats for each of its exponents.
+data Tiny<digits, exponents> { position: Int }
+
+Tiny<digits, exponents> is Ranked {
+  fraction_bits = digits
+  infinite_rank = (exponents + 1) << digits
+
+  fn rank(self) -> Rank? { @position }
+  fn from_rank(rank: Rank) -> Tiny<digits, exponents> { Tiny { position: rank } }
+}
+
+// This has so many exponents that choosing a small one takes several reads.
+type Wide = Tiny<1, 6>
+type Precise = Tiny<2, 3>
+
+// The answer that a read was given.
+data Answer { value: u64, width: Width }
+
+// No attempt in these tests reads this many bits.
+const longest_attempt = 48
+
+// For each rank, how many of the sequences of `longest_attempt` bits lead to it.
+fn outcomes<T: Ranked>(sampler: Sampler<T>) -> Map<Int, Int> {
+  var weights = Map<Int, Int>(), answers = List<Answer>()
+  loop {
+    var reads = 0, bits_read = 0
+    outcome = sampler.attempt(width => {
+      if reads == answers.size { answers.push(Answer { value: 0, width }) }
+      reads += 1
+      bits_read += width
+      answers[reads - 1].value
+    })
+
+    if outcome is some(rank) {
+      weights.get_or_insert(rank, 0) += 1 << (longest_attempt - bits_read)
+    }
+
+    // The answers move on as an odometer does.
+    while answers.last() is some(last) and last.value + 1 == 1 << last.width { _ = answers.pop() }
+    if answers.is_empty() { return weights }
+    answers[answers.size - 1].value += 1
+  }
+}
+
+fn share_of(weights: Map<Int, Int>, rank: Int) -> Probability {
+  ratio(Nat.from_u64(u64(weights.get(rank) else 0)), Nat.from_u64(u64(weights.values().sum())))
+}
+
+// A run of neighboring floats for the models to work on, each with its value as a whole number of
+// some unit. The interval runs from the first to the last.
+data Point { rank: Int, value: Int }
+data Example { points: List<Point>, has_low: Bool, has_high: Bool }
+
+fn Example.permitted(self) -> [Point] {
+  start = Int(not @has_low)
+  @points[start..max(start, @points.size - Int(not @has_high))]
+}
+
+fn interval_of<T: Ranked>(example: Example) -> Interval<T> {
+  low = T.from_rank(example.points[0].rank)
+  high = T.from_rank(example.points[example.points.size - 1].rank)
+  Interval.new(
+    if example.has_low { :included(low) } else { :excluded(low) },
+    if example.has_high { :included(high) } else { :excluded(high) },
+  )
+}
+
+// Every interval whose ends are among these points, and that permits a float.
+fn examples_among(points: [Point]) -> List<Example> {
+  var examples = List<Example>()
+  for low in 0..points.size {
+    for high in low..points.size {
+      for (has_low, has_high) in [(true, true), (true, false), (false, true), (false, false)] {
+        examples.push(Example { points: points[low..high + 1], has_low, has_high })
+      }
+    }
+  }
+
+  examples.filter(example => not example.permitted().is_empty())
+}
+
+// All of a tiny format's finite floats. The gap between them doubles with each exponent but the
+// first.
+fn tiny_points<T: Ranked>() -> List<Point> {
+  var points: List<Point> = [Point { rank: 0, value: 0 }], value = 0, gap = 1
+  for rank in 1..T.infinite_rank {
+    value += gap
+    points.insert(0, Point { rank: -rank, value: -value })
+    points.push(Point { rank, value })
+    if value == gap << (T.fraction_bits + 1) { gap *= 2 }
+  }
+
+  points
+}
+
+// The floats within five ranks of `center`, in units of the narrowest gap between them.
+fn points_around<T: Ranked + Number>(center: T) -> List<Point> {
+  middle = center.rank() else panic("the center is a number")
+  ranks = List.filled_by(11, i => middle - 5 + i).filter(rank => rank.abs() < T.infinite_rank)
+  values = ranks.map(rank => F64(T.from_rank(rank)))
+  unit = min(values[1] - values[0], values[values.size - 1] - values[values.size - 2])
+  List.filled_by(ranks.size, i => Point { rank: ranks[i], value: Int(values[i] / unit) })
+}
+
+// A model gives each rank a weight, and leaves out those that are never drawn.
+fn expect_model<T: Ranked>(
+  points: [Point],
+  sampler_of: fn(Interval<T>) -> Sampler<T>,
+  model: fn(Example) -> Map<Int, Int>,
+) {
+  for example in examples_among(points) {
+    sampler = sampler_of(interval_of<T>(example))
+    (expected, drawn) = (model(example), outcomes(sampler))
+    expect Set.of(drawn.keys()) == Set.of(expected.keys())
+    for point in example.points {
+      expect share_of(drawn, point.rank) == share_of(expected, point.rank)
+      expect sampler.probability(T.from_rank(point.rank)) == share_of(expected, point.rank)
+    }
+  }
+}
+
+// The real formats are tried where their gaps change, at zero and at their limits.
+const f64_centers = [0.0, F64.smallest_normal(), 2.0 * F64.smallest_normal(), 1.0, F64.max_value()]
+const f32_centers = [0.0, F32.smallest_normal(), 2.0 * F32.smallest_normal(), 1.0, F32.max_value()]
+
+fn equal_model(example: Example) -> Map<Int, Int> {
+  Map.of(example.permitted(), point => (point.rank, 1))
+}
+
+test "every float is equally likely, in every interval of the tiny formats" {
+  expect_model<Wide>(tiny_points<Wide>(), it => it.equally_likely(), equal_model)
+  expect_model<Precise>(tiny_points<Precise>(), it => it.equally_likely(), equal_model)
+}
+
+test "every float is equally likely, in short intervals of the real formats" {
+  (i, sign) = (each(0..f64_centers.size), each(1.0, -1.0))
+  expect_model<F64>(points_around(sign * f64_centers[i]), it => it.equally_likely(), equal_model)
+  expect_model<F32>(
+    points_around(F32(sign) * f32_centers[i]),
+    it => it.equally_likely(),
+    equal_model,
+  )
+}
