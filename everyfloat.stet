@@ -7,11 +7,13 @@ import ./src/probability { impossible, one_in }
 import ./src/ranks { Rank, Ranked }
 import ./src/span { Span }
 import ./src/supply
+import ./src/weighted { Weighted }
 import ./src/words { Width, WordReader }
 
 pub type Bits = supply.Bits
 pub type OutOfBits = supply.OutOfBits
 pub type Probability = probability.Probability
+pub type Rounding = weighted.Rounding
 
 pub type End<T: Ranked> = included(T) | excluded(T)
 
@@ -23,6 +25,15 @@ Refusal is Shown {
       :not_a_number => "an end of the interval isn't a number"
       :empty => "the interval has no finite float in it"
     }
+  }
+}
+
+// An interval with an infinite end has no uniform real number.
+pub data Unbounded {}
+
+Unbounded is Shown {
+  fn text(self) -> Text {
+    "draws can't be spread evenly over an interval with an infinite end"
   }
 }
 
@@ -79,6 +90,15 @@ pub fn Interval.first(self) -> T { T.from_rank(@span.first) }
 // The greatest float that the interval permits.
 pub fn Interval.last(self) -> T { T.from_rank(@span.last) }
 
+// Draws as if by rounding a real number that's uniform between the ends, and starting again if that
+// gives an excluded end. With `:nearest`, every permitted float has a chance. Nothing rounds down
+// to the high end or up to the low one, so that's only drawn if it's the interval's only float.
+pub fn Interval.weighted(self, rounding: Rounding = :nearest) -> Sampler<T> fails Unbounded {
+  if not @span.is_bounded() { fail Unbounded {} }
+  if @span.first == @span.last { return @equally_likely() }
+  Sampler { span: @span, mode: :weighted(Weighted.new(@span, rounding)) }
+}
+
 // Makes every permitted float equally likely. Floats crowd together near zero, so most draws from a
 // wide interval are far smaller than its ends.
 pub fn Interval.equally_likely(self) -> Sampler<T> {
@@ -86,9 +106,9 @@ pub fn Interval.equally_likely(self) -> Sampler<T> {
 }
 
 // A way to draw from an interval. It never changes, so make it once and draw from it many times.
-pub type Sampler<T: Ranked> { span: Span<T>, mode: Mode }
+pub type Sampler<T: Ranked> { span: Span<T>, mode: Mode<T> }
 
-type Mode = equal(Choice)
+type Mode<T: Ranked> = weighted(Weighted<T>) | equal(Choice)
 
 // Draws a float, with bits from a generator that returns 64 random bits at each call. Most draws
 // call it once, and the bits that are left over are dropped. If it fails, so does the draw.
@@ -120,6 +140,7 @@ pub fn Sampler.probability(self, x: T) -> Probability {
   rank = x.rank() else return impossible()
   if not @span.has(rank) { return impossible() }
   match @mode {
+    :weighted(plan) => plan.probability(rank)
     :equal(choice) => one_in(choice.count)
   }
 }
@@ -134,6 +155,7 @@ inline fn Sampler.draw_bits<T: Ranked, E>(self, read_bits: fn(Width) -> u64 fail
 inline fn Sampler.attempt<T: Ranked, E>(self, read_bits: fn(Width) -> u64 fails E) -> Rank?
     fails E {
   match @mode {
+    :weighted(plan) => plan.attempt(read_bits)
     :equal(choice) => @span.rank_at(try choice.attempt(read_bits))
   }
 }

@@ -108,15 +108,50 @@ fn points_around<T: Ranked + Number>(center: T) -> List<Point> {
   List.filled_by(ranks.size, i => Point { rank: ranks[i], value: Int(values[i] / unit) })
 }
 
-// A model gives each rank a weight, and leaves out those that are never drawn.
-fn expect_model<T: Ranked>(
-  points: [Point],
-  sampler_of: fn(Interval<T>) -> Sampler<T>,
-  model: fn(Example) -> Map<Int, Int>,
-) {
+type Way = weighted(Rounding) | equal
+
+const ways: List<Way> = [:weighted(:nearest), :weighted(:down), :weighted(:up), :equal]
+
+fn sampler_of<T: Ranked>(interval: Interval<T>, way: Way) -> Sampler<T> {
+  match way {
+    :weighted(rounding) => interval.weighted(rounding)
+    :equal => interval.equally_likely()
+  }
+}
+
+// Gives each rank the weight that it should have, and leaves out those that are never drawn.
+fn model(example: Example, way: Way) -> Map<Int, Int> {
+  match way {
+    :weighted(rounding) if example.permitted().size > 1 => rounded_reals(example, rounding)
+    :weighted(_) | :equal => Map.of(example.permitted(), point => (point.rank, 1))
+  }
+}
+
+// Rounds the middle of each half unit of the interval, and counts the permitted results.
+fn rounded_reals(example: Example, rounding: Rounding) -> Map<Int, Int> {
+  points = example.points
+  var weights = Map<Int, Int>()
+  for quarters in 0..4 * (points[points.size - 1].value - points[0].value) by 2 {
+    // Values are taken from the low end, so that these floats are exact.
+    real = F64(quarters + 1) / 4.0
+    distances = points.map(point => F64(point.value - points[0].value) - real)
+    found = match rounding {
+      :nearest => distances.find_min_by(distance => distance.abs())
+      :down => distances.find_last_where(distance => distance <= 0.0)
+      :up => distances.find_where(distance => distance >= 0.0)
+    }
+
+    point = points[found else panic("the real is between the ends")]
+    if example.permitted().has(point) { weights.increment(point.rank) }
+  }
+
+  weights
+}
+
+fn expect_model<T: Ranked>(points: [Point], way: Way) {
   for example in examples_among(points) {
-    sampler = sampler_of(interval_of<T>(example))
-    (expected, drawn) = (model(example), outcomes(sampler))
+    sampler = sampler_of(interval_of<T>(example), way)
+    (expected, drawn) = (model(example, way), outcomes(sampler))
     expect Set.of(drawn.keys()) == Set.of(expected.keys())
     for point in example.points {
       expect share_of(drawn, point.rank) == share_of(expected, point.rank)
@@ -125,25 +160,18 @@ fn expect_model<T: Ranked>(
   }
 }
 
+test "draws and probabilities match the model, in every interval of the tiny formats" {
+  way = each(ways)
+  expect_model<Wide>(tiny_points<Wide>(), way)
+  expect_model<Precise>(tiny_points<Precise>(), way)
+}
+
 // The real formats are tried where their gaps change, at zero and at their limits.
 const f64_centers = [0.0, F64.smallest_normal(), 2.0 * F64.smallest_normal(), 1.0, F64.max_value()]
 const f32_centers = [0.0, F32.smallest_normal(), 2.0 * F32.smallest_normal(), 1.0, F32.max_value()]
 
-fn equal_model(example: Example) -> Map<Int, Int> {
-  Map.of(example.permitted(), point => (point.rank, 1))
-}
-
-test "every float is equally likely, in every interval of the tiny formats" {
-  expect_model<Wide>(tiny_points<Wide>(), it => it.equally_likely(), equal_model)
-  expect_model<Precise>(tiny_points<Precise>(), it => it.equally_likely(), equal_model)
-}
-
-test "every float is equally likely, in short intervals of the real formats" {
-  (i, sign) = (each(0..f64_centers.size), each(1.0, -1.0))
-  expect_model<F64>(points_around(sign * f64_centers[i]), it => it.equally_likely(), equal_model)
-  expect_model<F32>(
-    points_around(F32(sign) * f32_centers[i]),
-    it => it.equally_likely(),
-    equal_model,
-  )
+test "draws and probabilities match the model, in short intervals of the real formats" {
+  (way, i, sign) = (each(ways), each(0..f64_centers.size), each(1.0, -1.0))
+  expect_model<F64>(points_around(sign * f64_centers[i]), way)
+  expect_model<F32>(points_around(F32(sign) * f32_centers[i]), way)
 }

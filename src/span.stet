@@ -9,6 +9,8 @@ pub data Span<T: Ranked> { low: Rank, high: Rank, first: Rank, last: Rank }
 
 pub fn Span.has(self, rank: Int) -> Bool { @first <= rank <= @last }
 
+pub fn Span.is_bounded(self) -> Bool { -T.infinite_rank < @low and @high < T.infinite_rank }
+
 // The difference of two ranks may not fit in an Int.
 pub fn Span.count(self) -> u64 { u64(i128(@last) - @first + 1) }
 

@@ -1,0 +1,63 @@
+// How far apart floats are. Lengths are in units of the smallest positive float, so every float is
+// a whole number, and every gap between two neighbors is 2^scale for some scale.
+import big { Integer }
+import ./ranks { Rank, Ranked }
+
+// The limit is the scale of the gaps between the largest F64s.
+pub type Scale = Int where 0 <= it <= 2045
+
+// The scale of the gap above the float with this rank, which isn't negative.
+fn scale_above<T: Ranked>(magnitude: Rank) -> Scale {
+  require 0 <= magnitude < T.infinite_rank
+
+  max((magnitude >> T.fraction_bits) - 1, 0)
+}
+
+// The scale of the widest gap between two floats, which is at the end that's further from zero.
+pub fn widest_scale<T: Ranked>(low: Rank, high: Rank) -> Scale {
+  require -T.infinite_rank < low < high < T.infinite_rank
+
+  scale_above<T>(max(-low, high) - 1)
+}
+
+// The rank of the float that's `significand` times 2^scale. Unless the scale is 0, the significand
+// has to have its leading 1 in place, which then carries into the exponent.
+pub inline fn rank_of<T: Ranked>(significand: Int, scale: Scale) -> Int {
+  (scale << T.fraction_bits) + significand
+}
+
+// The opposite of `rank_of`, with the float's sign.
+fn significand_of<T: Ranked>(rank: Rank, scale: Scale) -> Int {
+  rank.sign() * (rank.abs() - (scale << T.fraction_bits))
+}
+
+// Divides a float by 2^scale, and rounds down. No gap between it and zero may be wider than that.
+pub fn floor_steps<T: Ranked>(rank: Rank, scale: Scale) -> Int {
+  require rank.abs() < T.infinite_rank
+
+  own_scale = min(scale_above<T>(rank.abs()), scale)
+
+  // A shift of 63 already leaves nothing but the sign.
+  significand_of<T>(rank, own_scale) >> min(scale - own_scale, 63)
+}
+
+// The same, but rounds up.
+pub fn ceiling_steps<T: Ranked>(rank: Rank, scale: Scale) -> Int {
+  require rank.abs() < T.infinite_rank
+
+  -floor_steps<T>(-rank, scale)
+}
+
+// How many more binary digits a float has after those of `steps` times 2^scale.
+pub inline fn missing_digits<T: Ranked>(steps: Int, scale: Scale) -> Int {
+  require steps >= 0
+
+  min(max(T.fraction_bits + 1 - u64(steps).bit_width(), 0), scale)
+}
+
+pub fn exact_value<T: Ranked>(rank: Rank) -> Integer {
+  require rank.abs() < T.infinite_rank
+
+  scale = scale_above<T>(rank.abs())
+  Integer.from_int(significand_of<T>(rank, scale)).shl(scale)
+}

@@ -1,0 +1,99 @@
+// Draws the float that a uniform real number rounds to, with no arithmetic on floats.
+//
+// The interval is covered by cells as wide as its widest gap, and one of them is chosen. The next
+// bits are further binary digits of the real number's magnitude, and they're read until they settle
+// which gap it's in. Nearer to zero that takes more of them, and each leading zero lowers the
+// exponent. Then the number is rounded to one side of its gap. A cell may stick out of the interval
+// and an end may be excluded, so some attempts are rejected.
+import big { Integer }
+import ./choice { Choice }
+import ./probability { Probability, ratio }
+import ./ranks { Rank, Ranked }
+import ./spacing {
+  Scale, ceiling_steps, exact_value, floor_steps, missing_digits, rank_of, widest_scale,
+}
+import ./span { Span }
+import ./words { Width }
+
+// `down` is toward negative infinity, and `up` toward positive infinity.
+pub type Rounding = nearest | down | up
+
+// Cell n runs from n times 2^scale up to the next cell.
+pub type Weighted<T: Ranked> {
+  span: Span<T>,
+  rounding: Rounding,
+  scale: Scale,
+  first_cell: Int,
+  cells: Choice,
+}
+
+// With two floats to choose from, something rounds to at least one of them.
+pub fn Weighted.new(span: Span<T>, rounding: Rounding) -> Weighted<T> {
+  require span.is_bounded(), span.first < span.last
+
+  scale = widest_scale<T>(span.low, span.high)
+  first_cell = floor_steps<T>(span.low, scale)
+  cells = Choice.new(u64(ceiling_steps<T>(span.high, scale) - first_cell))
+  Weighted { span, rounding, scale, first_cell, cells }
+}
+
+// Returns the rank of a permitted float, or none if the bits were rejected.
+pub inline fn Weighted.attempt<T: Ranked, E>(self, read_bits: fn(Width) -> u64 fails E) -> Rank?
+    fails E {
+  cell = @first_cell + Int(try @cells.attempt(read_bits))
+  below = choose_gap<T, E>(cell, @scale, read_bits)
+  if below < @span.low or below >= @span.high { return none }
+
+  // Half of a gap is nearer to each side. A tie has probability 0, so it needs no rule.
+  rank = match @rounding {
+    :nearest => below + Int(read_bits(1))
+    :down => below
+    :up => below + 1
+  }
+
+  if @span.has(rank) { rank } else { none }
+}
+
+// Narrows a cell down to one gap, and returns the rank of the float at the bottom of that gap.
+inline fn choose_gap<T: Ranked, E>(
+  whole_cell: Int,
+  whole_scale: Scale,
+  read_bits: fn(Width) -> u64 fails E,
+) -> Int fails E {
+  // Cell ~n is the mirror image of cell n, and gaps are mirrored in the same way. So an exclusive
+  // or with this flips the negative ones, without a branch that couldn't be predicted.
+  mirror = whole_cell >> 63
+  var cell = whole_cell ^ mirror, scale = whole_scale
+
+  // Only the cell that touches zero can need a second pass.
+  loop {
+    width = missing_digits<T>(cell, scale)
+    cell = (cell << width) + Int(read_bits(width))
+    scale -= width
+    if cell >= 1 << T.fraction_bits or scale == 0 { return rank_of<T>(cell, scale) ^ mirror }
+  }
+}
+
+// The length of the reals that round to this float, out of those that round to any permitted one.
+pub fn Weighted.probability(self, rank: Rank) -> Probability {
+  require @span.has(rank)
+
+  ratio(@twice_length(rank, rank).magnitude, @twice_length(@span.first, @span.last).magnitude)
+}
+
+// Twice the length of the part of the interval that rounds to the floats from `first` to `last`.
+// Doubling keeps the middle of a gap a whole number.
+fn Weighted.twice_length(self, first: Rank, last: Rank) -> Integer {
+  start = @twice_boundary(max(first - 1, @span.low), first)
+  @twice_boundary(last, min(last + 1, @span.high)).sub(start)
+}
+
+// Twice the point between two neighbors at which rounding switches from one to the other. At an end
+// of the interval, both are that end.
+fn Weighted.twice_boundary(self, below: Rank, above: Rank) -> Integer {
+  match @rounding {
+    :nearest => exact_value<T>(below).add(exact_value<T>(above))
+    :down => exact_value<T>(above).shl(1)
+    :up => exact_value<T>(below).shl(1)
+  }
+}
