@@ -10,6 +10,9 @@ import ./src/supply
 import ./src/weighted { Weighted }
 import ./src/words { Width, WordReader }
 
+// F64 or F32. Write `T: everyfloat.Format` in a function that works on both.
+pub trait Format = Ranked
+
 pub type Bits = supply.Bits
 pub type OutOfBits = supply.OutOfBits
 pub type Probability = probability.Probability

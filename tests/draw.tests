@@ -1,4 +1,4 @@
-import everyfloat { Bits, Interval, OutOfBits }
+import everyfloat { Bits, Interval, OutOfBits, Rounding, Unbounded }
 import random
 
 const infinity = F64.infinity()
@@ -41,4 +41,49 @@ test "a draw uses up only the bits that it reads, and none if there are too few"
   expect sampler.draw_from(edit bits) == 6.0 * 5e-324
   expect bits.remaining() == 7
   expect "{OutOfBits {}}" == "there aren't enough bits left to finish the draw"
+}
+
+test "known chances in the unit interval" {
+  closed = Interval.closed(0.0, 1.0).weighted()
+  expect "{closed.probability(1.0)}" == "1/{1 << 54}"
+  expect "{closed.probability(0.5)}" == "3/{1 << 55}"
+  expect closed.probability(0.0).denominator.bit_length() == 1076
+  expect closed.probability(-0.0) == closed.probability(0.0)
+  expect closed.probability(each(-5e-324, 1.5, infinity, F64.nan())).is_zero()
+
+  half_open = Interval.closed_open(0.0, 1.0)
+  expect half_open.weighted().probability(1.0).is_zero()
+  expect "{half_open.weighted().probability(0.75)}" == "2/{(1 << 54) - 1}"
+  expect half_open.weighted(:down).probability(5e-324).nearest_float() == 5e-324
+}
+
+test "bits that would round to an excluded end are passed over" {
+  sampler = Interval.closed_open(1.0, 2.0).weighted()
+
+  // 53 ones round up to 2, and the next 53 bits choose the middle.
+  var bits = Bits.new(concat([[0xff; 6], [0b11111_100], [0; 7]]))
+  expect sampler.draw_from(edit bits) == 1.5
+  expect bits.remaining() == 6
+}
+
+test "an infinite end has no uniform real number" {
+  expect Interval.closed_open(0.0, infinity).weighted() fails Unbounded {}
+  expect Interval.closed(-infinity, F64.min_value()).weighted() fails Unbounded {}
+  expect "{Unbounded {}}" == "draws can't be spread evenly over an interval with an infinite end"
+}
+
+const ranges = [(0.0, 1.0), (-3.0, 7.0), (F64.min_value(), F64.max_value()), (-1e-310, 1e-307)]
+
+test "weighted draws fill an interval evenly" {
+  (low, high) = each(ranges)
+  sampler = Interval.open(low, high).weighted(each(Rounding.all))
+  var rng = random.new(2), tenths = [0; 10]
+  for _ in 0..20_000 {
+    x = sampler.draw(() => rng.next())
+    expect low < x < high
+    tenths[Int(10.0 * ((x / 2.0 - low / 2.0) / (high / 2.0 - low / 2.0)))] += 1
+  }
+
+  // The limits are over four standard deviations from the mean.
+  expect tenths.all(count => 1820 < count < 2180)
 }
