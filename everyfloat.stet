@@ -3,6 +3,7 @@
 pub module
 
 import ./src/choice { Choice }
+import ./src/grid { Grid }
 import ./src/probability { impossible, one_in }
 import ./src/ranks { Rank, Ranked }
 import ./src/span { Span }
@@ -31,7 +32,7 @@ Refusal is Shown {
   }
 }
 
-// An interval with an infinite end has no uniform real number.
+// An interval with an infinite end has no uniform real number, and no grid that spans it.
 pub data Unbounded {}
 
 Unbounded is Shown {
@@ -108,10 +109,19 @@ pub fn Interval.equally_likely(self) -> Sampler<T> {
   Sampler { span: @span, mode: :equal(Choice.new(@count())) }
 }
 
+// Makes every point of an evenly spaced grid equally likely. The step is the widest gap between two
+// neighboring permitted floats, and the points are its permitted multiples. So [0, 1) has the usual
+// 2^53 points, and an end that's not a multiple of the step is never drawn.
+pub fn Interval.grid(self) -> Sampler<T> fails Unbounded {
+  if not @span.is_bounded() { fail Unbounded {} }
+  if @span.first == @span.last { return @equally_likely() }
+  Sampler { span: @span, mode: :grid(Grid.new(@span)) }
+}
+
 // A way to draw from an interval. It never changes, so make it once and draw from it many times.
 pub type Sampler<T: Ranked> { span: Span<T>, mode: Mode<T> }
 
-type Mode<T: Ranked> = weighted(Weighted<T>) | equal(Choice)
+type Mode<T: Ranked> = weighted(Weighted<T>) | equal(Choice) | grid(Grid<T>)
 
 // Draws a float, with bits from a generator that returns 64 random bits at each call. Most draws
 // call it once, and the bits that are left over are dropped. If it fails, so does the draw.
@@ -145,7 +155,23 @@ pub fn Sampler.probability(self, x: T) -> Probability {
   match @mode {
     :weighted(plan) => plan.probability(rank)
     :equal(choice) => one_in(choice.count)
+    :grid(plan) => if plan.has(rank) { one_in(plan.count()) } else { impossible() }
   }
+}
+
+// How many different floats can be drawn.
+pub fn Sampler.count(self) -> u64 {
+  match @mode {
+    :weighted(plan) => plan.count()
+    :equal(choice) => choice.count
+    :grid(plan) => plan.count()
+  }
+}
+
+// The distance between a grid's points. It's none for the other modes, and for a single point.
+pub fn Sampler.step(self) -> T? {
+  :grid(plan) = @mode else return none
+  T.from_rank(plan.step())
 }
 
 inline fn Sampler.draw_bits<T: Ranked, E>(self, read_bits: fn(Width) -> u64 fails E) -> T fails E {
@@ -160,5 +186,6 @@ inline fn Sampler.attempt<T: Ranked, E>(self, read_bits: fn(Width) -> u64 fails 
   match @mode {
     :weighted(plan) => plan.attempt(read_bits)
     :equal(choice) => @span.rank_at(try choice.attempt(read_bits))
+    :grid(plan) => plan.attempt(read_bits)
   }
 }

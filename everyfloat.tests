@@ -108,14 +108,15 @@ fn points_around<T: Ranked + Number>(center: T) -> List<Point> {
   List.filled_by(ranks.size, i => Point { rank: ranks[i], value: Int(values[i] / unit) })
 }
 
-type Way = weighted(Rounding) | equal
+type Way = weighted(Rounding) | equal | grid
 
-const ways: List<Way> = [:weighted(:nearest), :weighted(:down), :weighted(:up), :equal]
+const ways: List<Way> = [:weighted(:nearest), :weighted(:down), :weighted(:up), :equal, :grid]
 
 fn sampler_of<T: Ranked>(interval: Interval<T>, way: Way) -> Sampler<T> {
   match way {
     :weighted(rounding) => interval.weighted(rounding)
     :equal => interval.equally_likely()
+    :grid => interval.grid()
   }
 }
 
@@ -124,7 +125,23 @@ fn model(example: Example, way: Way) -> Map<Int, Int> {
   match way {
     :weighted(rounding) if example.permitted().size > 1 => rounded_reals(example, rounding)
     :weighted(_) | :equal => Map.of(example.permitted(), point => (point.rank, 1))
+    :grid => Map.of(grid_points(example.permitted()), point => (point.rank, 1))
   }
+}
+
+// Returns 1 for a single point.
+fn widest_gap(points: [Point]) -> Int {
+  List.filled_by(points.size - 1, i => points[i + 1].value - points[i].value).max() else 1
+}
+
+// Checks that the points are evenly spaced, and that neither end has room for another.
+fn grid_points(permitted: [Point]) -> List<Point> {
+  step = widest_gap(permitted)
+  points = permitted.filter(point => point.value % step == 0)
+  for i in 1..points.size { expect points[i].value - points[i - 1].value == step }
+  expect points[0].value - step < permitted[0].value
+  expect points[points.size - 1].value + step > permitted[permitted.size - 1].value
+  points
 }
 
 // Rounds the middle of each half unit of the interval, and counts the permitted results.
@@ -153,6 +170,7 @@ fn expect_model<T: Ranked>(points: [Point], way: Way) {
     sampler = sampler_of(interval_of<T>(example), way)
     (expected, drawn) = (model(example, way), outcomes(sampler))
     expect Set.of(drawn.keys()) == Set.of(expected.keys())
+    expect sampler.count() == u64(expected.size)
     for point in example.points {
       expect share_of(drawn, point.rank) == share_of(expected, point.rank)
       expect sampler.probability(T.from_rank(point.rank)) == share_of(expected, point.rank)

@@ -74,6 +74,17 @@ inline fn choose_gap<T: Ranked, E>(
   }
 }
 
+// How many permitted floats something rounds to.
+pub fn Weighted.count(self) -> u64 {
+  has_unreachable_end = match @rounding {
+    :nearest => false
+    :down => @span.has(@span.high)
+    :up => @span.has(@span.low)
+  }
+
+  @span.count() - u64(has_unreachable_end)
+}
+
 // The length of the reals that round to this float, out of those that round to any permitted one.
 pub fn Weighted.probability(self, rank: Rank) -> Probability {
   require @span.has(rank)
