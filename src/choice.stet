@@ -6,7 +6,8 @@
 import ./words { Width, drop_top_bits, top_bits }
 
 // With this many more bits than the count needs, under 1 attempt in 16 is rejected, and a weighted
-// F64 usually still fits in one word. A change to it changes what given bits draw.
+// F64 usually still fits in one word. A count above 2^60 leaves room for fewer, and up to half of
+// its attempts are rejected. A change to this changes what given bits draw.
 const spare_bits = 4
 
 pub type Choice { pub readonly count: u64, width: Width, largest_remainder: u64 } where count > 0
