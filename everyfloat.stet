@@ -98,34 +98,47 @@ pub fn Interval.last(self) -> T { T.from_rank(@span.last) }
 // gives an excluded end. With `:nearest`, every permitted float has a chance. Nothing rounds down
 // to the high end or up to the low one, so that's only drawn if it's the interval's only float.
 pub fn Interval.weighted(self, rounding: Rounding = :nearest) -> Sampler<T> fails Unbounded {
+  claim if succeeds { result.interval == self }
+
   if not @span.is_bounded() { fail Unbounded {} }
   if @span.first == @span.last { return @equally_likely() }
-  Sampler { span: @span, mode: :weighted(Weighted.new(@span, rounding)) }
+  Sampler { interval: self, mode: :weighted(Weighted.new(@span, rounding)) }
 }
 
 // Makes every permitted float equally likely. Floats crowd together near zero, so most draws from a
 // wide interval are far smaller than its ends.
 pub fn Interval.equally_likely(self) -> Sampler<T> {
-  Sampler { span: @span, mode: :equal(Choice.new(@count())) }
+  claim result.interval == self
+
+  Sampler { interval: self, mode: :equal(Choice.new(@count())) }
 }
 
 // Makes every point of an evenly spaced grid equally likely. The step is the widest gap between two
 // neighboring permitted floats, and the points are its permitted multiples. So [0, 1) has the usual
 // 2^53 points, and an end that's not a multiple of the step is never drawn.
 pub fn Interval.grid(self) -> Sampler<T> fails Unbounded {
+  claim if succeeds { result.interval == self }
+
   if not @span.is_bounded() { fail Unbounded {} }
   if @span.first == @span.last { return @equally_likely() }
-  Sampler { span: @span, mode: :grid(Grid.new(@span)) }
+  Sampler { interval: self, mode: :grid(Grid.new(@span)) }
 }
 
 // A way to draw from an interval. It never changes, so make it once and draw from it many times.
-pub type Sampler<T: Ranked> { span: Span<T>, mode: Mode<T> }
+pub type Sampler<T: Ranked> { pub readonly interval: Interval<T>, mode: Mode<T> }
+  claim match @mode {
+    :weighted(plan) => plan.span == @interval.span
+    :equal(choice) => choice.count == @interval.span.count()
+    :grid(plan) => plan.span == @interval.span
+  }
 
 type Mode<T: Ranked> = weighted(Weighted<T>) | equal(Choice) | grid(Grid<T>)
 
 // Draws a float, with bits from a generator that returns 64 random bits at each call. Most draws
 // call it once, and the bits that are left over are dropped. If it fails, so does the draw.
 pub fn Sampler.draw<T: Ranked, E>(self, next_word: fn() -> u64 fails E) -> T fails E {
+  claim if succeeds { @interval.has(result) }
+
   var reader = WordReader.new()
   @draw_bits(width => reader.read(width, next_word))
 }
@@ -134,7 +147,7 @@ pub fn Sampler.draw<T: Ranked, E>(self, next_word: fn() -> u64 fails E) -> T fai
 // too few, it uses none. So after `bits.add(more)`, the next call finishes the same draw. Starting
 // afresh would have favored the results that need fewer bits.
 pub fn Sampler.draw_from(self, edit bits: Bits) -> T fails OutOfBits {
-  claim if fails { identical(bits, old bits) }
+  claim if succeeds { @interval.has(result) } else { identical(bits, old bits) }
 
   var offset = 0
   x = @draw_bits(width => {
@@ -151,7 +164,7 @@ pub fn Sampler.draw_from(self, edit bits: Bits) -> T fails OutOfBits {
 // permit.
 pub fn Sampler.probability(self, x: T) -> Probability {
   rank = x.rank() else return impossible()
-  if not @span.has(rank) { return impossible() }
+  if not @interval.span.has(rank) { return impossible() }
   match @mode {
     :weighted(plan) => plan.probability(rank)
     :equal(choice) => one_in(choice.count)
@@ -175,6 +188,8 @@ pub fn Sampler.step(self) -> T? {
 }
 
 inline fn Sampler.draw_bits<T: Ranked, E>(self, read_bits: fn(Width) -> u64 fails E) -> T fails E {
+  claim if succeeds { @interval.has(result) }
+
   loop {
     if @attempt(read_bits) is some(rank) { return T.from_rank(rank) }
   }
@@ -183,9 +198,11 @@ inline fn Sampler.draw_bits<T: Ranked, E>(self, read_bits: fn(Width) -> u64 fail
 // Returns none if the bits were rejected, and the draw has to start again with new ones.
 inline fn Sampler.attempt<T: Ranked, E>(self, read_bits: fn(Width) -> u64 fails E) -> Rank?
     fails E {
+  claim if succeeds and result is some(rank) { @interval.span.has(rank) }
+
   match @mode {
     :weighted(plan) => plan.attempt(read_bits)
-    :equal(choice) => @span.rank_at(try choice.attempt(read_bits))
+    :equal(choice) => @interval.span.rank_at(try choice.attempt(read_bits))
     :grid(plan) => plan.attempt(read_bits)
   }
 }

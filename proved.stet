@@ -1,6 +1,6 @@
 // The package's promises, in terms of the floats' own comparisons and not of ranks. Each is a
 // function that makes the calls that a user would. Nothing imports this file.
-import ./everyfloat { End, Interval }
+import ./everyfloat { Bits, End, Interval, Rounding, Sampler }
 import ./src/ranks { Ranked }
 
 // What it means for an interval to permit a float.
@@ -44,13 +44,54 @@ fn count_is_right<T: Ranked + Number>(low: End<T>, high: End<T>) -> Bool {
   interval.count() == rest.count() + 1
 }
 
-// A generic function is proved for the types that it's called with.
-pub fn for_f64(low: End<F64>, high: End<F64>, x: F64) {
-  _ = interval_is_right(low, high, x)
-  _ = count_is_right(low, high)
+pub type Mode = weighted(Rounding) | equally_likely | grid
+
+fn sampler_for<T: Ranked>(low: End<T>, high: End<T>, mode: Mode) -> Sampler<T> {
+  claim if succeeds {
+    Interval.new(low, high) returns interval and result.interval == interval
+  }
+
+  interval = Interval.new(low, high)
+  match mode {
+    :weighted(rounding) => interval.weighted(rounding)
+    :equally_likely => interval.equally_likely()
+    :grid => interval.grid()
+  }
 }
 
-pub fn for_f32(low: End<F32>, high: End<F32>, x: F32) {
+// Stands for any generator, since a proof knows nothing of its answers.
+pub port Generator {
+  next() -> u64
+}
+
+fn draw_is_permitted<T: Ranked + Number>(low: End<T>, high: End<T>, mode: Mode) -> T {
+  claim if succeeds { permits(low, high, result) }
+
+  sampler_for(low, high, mode).draw(() => Generator.next())
+}
+
+fn draw_from_is_permitted<T: Ranked + Number>(
+  low: End<T>,
+  high: End<T>,
+  mode: Mode,
+  edit bits: Bits,
+) -> T {
+  claim if succeeds { permits(low, high, result) }
+
+  sampler_for(low, high, mode).draw_from(edit bits)
+}
+
+// A generic function is proved for the types that it's called with.
+pub fn for_f64(low: End<F64>, high: End<F64>, x: F64, mode: Mode, edit bits: Bits) {
   _ = interval_is_right(low, high, x)
   _ = count_is_right(low, high)
+  _ = draw_is_permitted(low, high, mode)
+  _ = draw_from_is_permitted(low, high, mode, edit bits)
+}
+
+pub fn for_f32(low: End<F32>, high: End<F32>, x: F32, mode: Mode, edit bits: Bits) {
+  _ = interval_is_right(low, high, x)
+  _ = count_is_right(low, high)
+  _ = draw_is_permitted(low, high, mode)
+  _ = draw_from_is_permitted(low, high, mode, edit bits)
 }

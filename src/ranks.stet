@@ -6,10 +6,12 @@
 // The limits are the ranks of F64's infinities.
 pub type Rank = Int where -0x7ff0_0000_0000_0000 <= it <= 0x7ff0_0000_0000_0000
 
+type FractionBits = Int where 1 <= it <= 52
+
 // A binary floating-point format that's laid out as IEEE 754's are.
 pub trait Ranked: Plain {
   // How many digits are stored, which leaves out a normal float's leading 1.
-  const fraction_bits: Int
+  const fraction_bits: FractionBits
   const infinite_rank: Rank
 
   // Returns none for a NaN.

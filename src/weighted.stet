@@ -20,7 +20,7 @@ pub type Rounding = nearest | down | up
 
 // Cell n runs from n times 2^scale up to the next cell.
 pub type Weighted<T: Ranked> {
-  span: Span<T>,
+  pub readonly span: Span<T>,
   rounding: Rounding,
   scale: Scale,
   first_cell: Int,
