@@ -21,6 +21,7 @@ spec fn permits<T: Ranked + Number>(low: End<T>, high: End<T>, x: T) -> Bool {
 // An interval that's refused permits no float at all, since `x` may be any. One that's accepted has
 // just the floats that its ends permit, of which there's at least one.
 fn interval_is_right<T: Ranked + Number>(low: End<T>, high: End<T>, x: T) -> Interval<T>? {
+  claim never panics
   claim if result is none { not permits(low, high, x) }
   claim if result is some(interval) { interval.has(x) == permits(low, high, x) }
   claim if result is some(interval) {
@@ -37,6 +38,7 @@ fn interval_is_right<T: Ranked + Number>(low: End<T>, high: End<T>, x: T) -> Int
 // Leaving out an interval's least float lowers its count by exactly one. With the claims above,
 // that fixes every count, by induction.
 fn count_is_right<T: Ranked + Number>(low: End<T>, high: End<T>) -> Bool {
+  claim never panics
   claim result
 
   interval = Interval.new(low, high) catch _ { return true }
@@ -44,11 +46,22 @@ fn count_is_right<T: Ranked + Number>(low: End<T>, high: End<T>) -> Bool {
   interval.count() == rest.count() + 1
 }
 
+spec fn is_finite<T: Ranked + Number>(end: End<T>) -> Bool {
+  match end {
+    :included(x) | :excluded(x) => F64(x).is_finite()
+  }
+}
+
 pub type Mode = weighted(Rounding) | equally_likely | grid
 
-fn sampler_for<T: Ranked>(low: End<T>, high: End<T>, mode: Mode) -> Sampler<T> {
+fn sampler_for<T: Ranked + Number>(low: End<T>, high: End<T>, mode: Mode) -> Sampler<T> {
   claim if succeeds {
     Interval.new(low, high) returns interval and result.interval == interval
+  }
+
+  // An interval that's accepted is only refused a mode that needs two finite ends.
+  claim if Interval.new(low, high) returns _ {
+    fails == (mode != :equally_likely and not (is_finite(low) and is_finite(high)))
   }
 
   interval = Interval.new(low, high)
@@ -65,6 +78,7 @@ pub port Generator {
 }
 
 fn draw_is_permitted<T: Ranked + Number>(low: End<T>, high: End<T>, mode: Mode) -> T {
+  claim never panics
   claim if succeeds { permits(low, high, result) }
 
   sampler_for(low, high, mode).draw(() => Generator.next())
@@ -76,6 +90,7 @@ fn draw_from_is_permitted<T: Ranked + Number>(
   mode: Mode,
   edit bits: Bits,
 ) -> T {
+  claim never panics
   claim if succeeds { permits(low, high, result) }
 
   sampler_for(low, high, mode).draw_from(edit bits)

@@ -16,6 +16,8 @@ pub type Grid<T: Ranked> {
   claim @span.first < @span.last and @scale == widest_scale<T>(@span.first, @span.last)
   claim @first_point == ceiling_steps<T>(@span.first, @scale)
   claim @first_point + @points.count - 1 == floor_steps<T>(@span.last, @scale)
+  claim -(2 << T.fraction_bits) <= @first_point
+  claim @first_point + @points.count - 1 <= 2 << T.fraction_bits
 
 pub fn Grid.new(span: Span<T>) -> Grid<T> {
   require span.first < span.last
@@ -32,8 +34,6 @@ pub inline fn Grid.attempt<T: Ranked, E>(self, read_bits: fn(Width) -> u64 fails
   claim if succeeds and result is some(rank) { @span.has(rank) }
 
   steps = @first_point + Int(try @points.attempt(read_bits))
-  proof few_steps<T>(@span.last, @scale)
-  proof few_steps<T>(-@span.first, @scale)
   proof steps_stay_below<T>(steps, @span.last, @scale)
   proof steps_stay_below<T>(-steps, -@span.first, @scale)
   rank_of_steps<T>(steps, @scale)
@@ -59,12 +59,6 @@ pub fn Grid.has(self, rank: Rank) -> Bool {
 // Whether no gap between this float and zero is wider than 2^scale.
 spec fn is_within<T: Ranked>(rank: Rank, scale: Scale) -> Bool {
   rank.abs() < T.infinite_rank and rank.abs() <= (scale + 2) << T.fraction_bits
-}
-
-proof fn few_steps<T: Ranked>(rank: Rank, scale: Scale) {
-  require is_within<T>(rank, scale)
-
-  claim floor_steps<T>(rank, scale).abs() <= 2 << T.fraction_bits
 }
 
 // A multiple of the step that's at most a float has at most that float's rank.

@@ -42,6 +42,7 @@ pub fn peek(bits: Bits, offset: Int, width: Width) -> u64 fails OutOfBits {
   require 0 <= offset <= bits.remaining()
 
   claim fails == (offset + width > bits.remaining())
+  claim if succeeds { result < 1 << width }
 
   if width > bits.remaining() - offset { fail OutOfBits {} }
 

@@ -26,6 +26,8 @@ pub type Weighted<T: Ranked> {
   first_cell: Int,
   cells: Choice,
 }
+  claim -(2 << T.fraction_bits) <= @first_cell
+    and @first_cell + @cells.count <= 2 << T.fraction_bits
 
 // With two floats to choose from, something rounds to at least one of them.
 pub fn Weighted.new(span: Span<T>, rounding: Rounding) -> Weighted<T> {
@@ -60,6 +62,8 @@ inline fn choose_gap<T: Ranked, E>(
   whole_scale: Scale,
   read_bits: fn(Width) -> u64 fails E,
 ) -> Int fails E {
+  require -(2 << T.fraction_bits) <= whole_cell < 2 << T.fraction_bits
+
   // Cell ~n is the mirror image of cell n, and gaps are mirrored in the same way. So an exclusive
   // or with this flips the negative ones, without a branch that couldn't be predicted.
   mirror = whole_cell >> 63
@@ -67,8 +71,14 @@ inline fn choose_gap<T: Ranked, E>(
 
   // Only the cell that touches zero can need a second pass.
   loop {
+    invariant 0 <= cell < 2 << T.fraction_bits
+    decreases scale
+
     width = missing_digits<T>(cell, scale)
-    cell = (cell << width) + Int(read_bits(width))
+    digits = read_bits(width)
+    prove digits < 1 << width
+    prove (cell << width) + digits < 2 << T.fraction_bits
+    cell = (cell << width) + Int(digits)
     scale -= width
     if cell >= 1 << T.fraction_bits or scale == 0 { return rank_of<T>(cell, scale) ^ mirror }
   }

@@ -5,6 +5,8 @@ pub type Width = Int where 0 <= it <= 64
 
 // Returns the highest `width` bits of `word`, as a number.
 pub inline fn top_bits(word: u64, width: Width) -> u64 {
+  claim result < 1 << width
+
   if width == 0 { 0 } else { word >> (64 - width) }
 }
 
@@ -21,6 +23,8 @@ pub fn WordReader.new() -> WordReader { WordReader { word: 0, unread: 0 } }
 // Returns the next `width` bits. It only calls `next_word` if it needs one of that word's bits.
 pub inline fn WordReader.read<E>(edit self, width: Width, next_word: fn() -> u64 fails E) -> u64
     fails E {
+  claim if succeeds { result < 1 << width }
+
   value = top_bits(@word, width)
   if width <= @unread {
     @word = drop_top_bits(@word, width)
