@@ -32,3 +32,10 @@ test "each of many alternatives is reached by equally many bit patterns" (seed: 
     expect choice.attempt(_ => u64(start + share)) is none
   }
 }
+
+// Only a full word can leave a remainder that's exactly at the limit.
+test "the largest remainder that's accepted, and the smallest that isn't" {
+  choice = Choice.new((1 << 63) + 1)
+  expect choice.attempt(_ => 1 << 63) == 1 << 62
+  expect choice.attempt(_ => 1) is none
+}

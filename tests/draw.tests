@@ -1,4 +1,4 @@
-import everyfloat { Bits, Interval, OutOfBits, Rounding, Unbounded }
+import everyfloat { Bits, Interval, OutOfBits, Rounding, Sampler, Unbounded }
 import random
 
 const infinity = F64.infinity()
@@ -86,4 +86,45 @@ test "weighted draws fill an interval evenly" {
 
   // The limits are over four standard deviations from the mean.
   expect tenths.all(count => 1820 < count < 2180)
+}
+
+test "a draw from all floats needs every bit of eight bytes" {
+  sampler = Interval.open(-infinity, infinity).equally_likely()
+  var bits = Bits.new([0xff; 7])
+  expect sampler.draw_from(edit bits) fails OutOfBits {}
+  bits.add([0xff])
+  expect sampler.draw_from(edit bits) == F64.max_value() and bits.remaining() == 0
+}
+
+// The bits are given `piece_size` bytes at a time, and drawn from until they run out.
+fn draws_until_empty(sampler: Sampler<F64>, bytes: [u8], piece_size: Int) -> (List<F64>, Int) {
+  var bits = Bits.new(), draws = List<F64>()
+  for piece in bytes.chunks(piece_size) {
+    bits.add(piece)
+    loop {
+      draws.push(sampler.draw_from(edit bits) catch _ { break })
+    }
+  }
+
+  (draws, bits.remaining())
+}
+
+test "running out along the way changes no draw, in any mode" (seed: u64) {
+  (low, high) = each(ranges)
+  interval = Interval.open(low, high)
+  var rng = random.new(seed)
+  bytes = rng.bytes(256)
+  for sampler in [interval.weighted(), interval.equally_likely(), interval.grid()] {
+    (draws, remaining) = draws_until_empty(sampler, bytes, bytes.size)
+    expect draws_until_empty(sampler, bytes, 1) == (draws, remaining)
+
+    // A generator of the same bits gives the same first draw.
+    var words = 0
+    first = sampler.draw(() => {
+      words += 1
+      bytes.load_be64(8 * (words - 1))
+    })
+
+    expect draws.first() == first
+  }
 }
