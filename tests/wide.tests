@@ -2,8 +2,9 @@
 // tests work backward: they choose a result, spell out the bits that should lead to it with plain
 // arithmetic, and expect that draw. How many bits that takes also shows how likely it is.
 import big { Integer }
-import everyfloat { Bits, Format, Interval, OutOfBits }
+import everyfloat { Format, Interval }
 import random
+import ./spelled { expect_path }
 
 // A float, in units of the smallest positive F64.
 fn units(x: F64) -> Integer {
@@ -38,32 +39,6 @@ fn path_to_gap(low: F64, high: F64, x: F64, next: fn(F64, F64) -> F64) -> Text {
   within_cell = inner.sub(floor_div(inner, cell_size).mul(cell_size))
   depth = cell_size.magnitude.bit_length() - gap.magnitude.bit_length()
   binary(choice, width) + binary(floor_div(within_cell, gap), depth)
-}
-
-fn bytes_of(digits: Str) -> List<u8> {
-  padded = digits.pad_end(digits.size.round_up(8), '0')
-  padded.bytes.chunks(8).map(byte => u8(byte.parse_digits(2) else panic("they're binary digits")))
-}
-
-fn expect_path<T: Format + Number>(sampler: everyfloat.Sampler<T>, path: Str, result: F64) {
-  bytes = bytes_of(path)
-  var bits = Bits.new()
-  for byte in bytes {
-    expect sampler.draw_from(edit bits) fails OutOfBits {}
-    bits.add([byte])
-  }
-
-  expect F64(sampler.draw_from(edit bits)) == result
-  expect bits.remaining() == 8 * bytes.size - path.size
-
-  var words = 0
-  padded = bytes + List.filled(7, u8(0))
-  drawn = sampler.draw(() => {
-    words += 1
-    padded.load_be64(8 * (words - 1))
-  })
-
-  expect F64(drawn) == result and words == path.size.ceil_div(64)
 }
 
 fn expect_gap<T: Format + Number>(floats: [T], next: fn(F64, F64) -> F64) {
