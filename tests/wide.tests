@@ -4,21 +4,8 @@
 import big { Integer }
 import everyfloat { Format, Interval }
 import random
+import ./exact { ceiling_div, floor_div, units }
 import ./spelled { expect_path }
-
-// A float, in units of the smallest positive F64.
-fn units(x: F64) -> Integer {
-  (fraction, exponent) = x.frexp()
-  digits = Integer.from_int(Int(fraction.ldexp(53)))
-  shift = exponent - 53 + 1074
-  if shift >= 0 { digits.shl(shift) } else { digits.shr(-shift) }
-}
-
-fn floor_div(a: Integer, b: Integer) -> Integer {
-  a.div_rounded(b, :floor) else panic("the divisor isn't 0")
-}
-
-fn ceiling_div(a: Integer, b: Integer) -> Integer { floor_div(a.neg(), b).neg() }
 
 // The binary digits of `n`, which has to fit in `width` of them.
 fn binary(n: Integer, width: Int) -> Text {
