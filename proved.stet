@@ -1,6 +1,6 @@
 // The package's promises, in terms of the floats' own comparisons and not of ranks. Each is a
 // function that makes the calls that a user would. Nothing imports this file.
-import ./everyfloat { Bits, End, Interval, Rounding, Sampler }
+import ./everyfloat { Bits, End, Interval, Refusal, Rounding, Sampler }
 import ./src/ranks { Ranked }
 
 // What it means for an interval to permit a float.
@@ -33,6 +33,30 @@ fn interval_is_right<T: Ranked + Number>(low: End<T>, high: End<T>, x: T) -> Int
   }
 
   Interval.new(low, high) catch _ { return none }
+}
+
+// Each shorthand gives the same interval, or the same refusal, as `new` does for the ends that its
+// name says. So all the other claims hold for the shorthands too.
+fn by_shorthand<T: Ranked + Number>(low: End<T>, high: End<T>) -> Interval<T> fails Refusal {
+  claim never panics
+  claim if Interval.new(low, high) returns interval { succeeds and result == interval }
+  claim if Interval.new(low, high) fails refusal { fails refusal }
+
+  // A refusal gives the right reason.
+  claim if is_nan(low) or is_nan(high) { fails :not_a_number } else { succeeds or fails :empty }
+
+  match (low, high) {
+    (:included(a), :included(b)) => Interval.closed(a, b)
+    (:included(a), :excluded(b)) => Interval.closed_open(a, b)
+    (:excluded(a), :included(b)) => Interval.open_closed(a, b)
+    (:excluded(a), :excluded(b)) => Interval.open(a, b)
+  }
+}
+
+spec fn is_nan<T: Ranked + Number>(end: End<T>) -> Bool {
+  match end {
+    :included(x) | :excluded(x) => F64(x).is_nan()
+  }
 }
 
 // Leaving out an interval's least float lowers its count by exactly one. With the claims above,
@@ -99,6 +123,7 @@ fn draw_from_is_permitted<T: Ranked + Number>(
 // A generic function is proved for the types that it's called with.
 pub fn for_f64(low: End<F64>, high: End<F64>, x: F64, mode: Mode, edit bits: Bits) {
   _ = interval_is_right(low, high, x)
+  _ = by_shorthand(low, high)
   _ = count_is_right(low, high)
   _ = draw_is_permitted(low, high, mode)
   _ = draw_from_is_permitted(low, high, mode, edit bits)
@@ -106,6 +131,7 @@ pub fn for_f64(low: End<F64>, high: End<F64>, x: F64, mode: Mode, edit bits: Bit
 
 pub fn for_f32(low: End<F32>, high: End<F32>, x: F32, mode: Mode, edit bits: Bits) {
   _ = interval_is_right(low, high, x)
+  _ = by_shorthand(low, high)
   _ = count_is_right(low, high)
   _ = draw_is_permitted(low, high, mode)
   _ = draw_from_is_permitted(low, high, mode, edit bits)
