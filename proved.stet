@@ -120,11 +120,19 @@ fn draw_from_is_permitted<T: Ranked + Number>(
   sampler_for(low, high, mode).draw_from(edit bits)
 }
 
+fn reports_never_panic<T: Ranked + Number>(low: End<T>, high: End<T>, mode: Mode, x: T) {
+  claim never panics
+
+  sampler = sampler_for(low, high, mode)
+  _ = (sampler.count(), sampler.step(), sampler.probability(x))
+}
+
 // A generic function is proved for the types that it's called with.
 pub fn for_f64(low: End<F64>, high: End<F64>, x: F64, mode: Mode, edit bits: Bits) {
   _ = interval_is_right(low, high, x)
   _ = by_shorthand(low, high)
   _ = count_is_right(low, high)
+  reports_never_panic(low, high, mode, x)
   _ = draw_is_permitted(low, high, mode)
   _ = draw_from_is_permitted(low, high, mode, edit bits)
 }
@@ -133,6 +141,7 @@ pub fn for_f32(low: End<F32>, high: End<F32>, x: F32, mode: Mode, edit bits: Bit
   _ = interval_is_right(low, high, x)
   _ = by_shorthand(low, high)
   _ = count_is_right(low, high)
+  reports_never_panic(low, high, mode, x)
   _ = draw_is_permitted(low, high, mode)
   _ = draw_from_is_permitted(low, high, mode, edit bits)
 }

@@ -10,22 +10,56 @@ Probability is Shown {
   fn text(self) -> Text { "{@numerator}/{@denominator}" }
 }
 
+// Whether this is the chance `part` in `whole`.
+pub spec fn Probability.is_ratio(self, part: Int, whole: Int) -> Bool {
+  whole > 0 and @numerator.value() * whole == part * @denominator.value()
+}
+
 // Returns the chance `part` in `whole`.
 pub fn ratio(part: Nat, whole: Nat) -> Probability {
   require not whole.is_zero()
 
-  common = part.gcd(whole)
+  claim result.is_ratio(part.value(), whole.value())
+
+  common = common_factor(whole, part)
   Probability { numerator: divided(part, common), denominator: divided(whole, common) }
 }
 
+// The greatest common divisor, by Euclid's algorithm. `Nat.gcd` claims nothing of its result, and
+// `div_rem` recurses, so neither could be shown not to cause a panic.
+fn common_factor(a: Nat, b: Nat) -> Nat {
+  claim result.value() == gcd(a.value(), b.value())
+
+  var dividend = copy a, divisor = copy b
+  loop {
+    invariant gcd(dividend.value(), divisor.value()) == gcd(a.value(), b.value())
+    decreases divisor.value()
+
+    division = dividend.long_div_rem(divisor) else return dividend
+    dividend = replace(edit divisor, take division.remainder)
+  }
+}
+
+spec fn gcd(a: Int, b: Int) -> Int {
+  require a >= 0, b >= 0
+  decreases b
+
+  claim result >= 0
+  claim if a > 0 or b > 0 { result > 0 and a % result == 0 and b % result == 0 }
+
+  if b == 0 { a } else { gcd(b, a % b) }
+}
+
 fn divided(n: Nat, divisor: Nat) -> Nat {
-  division = n.div_rem(divisor) else panic("a divisor of a positive number isn't 0")
+  division = n.long_div_rem(divisor) else panic("a divisor of a positive number isn't 0")
   division.quotient
 }
 
 // Returns the chance 1 in `count`.
 pub fn one_in(count: u64) -> Probability {
   require count > 0
+
+  claim result.is_ratio(1, count)
 
   Probability { numerator: Nat.from_u64(1), denominator: Nat.from_u64(count) }
 }

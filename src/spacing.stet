@@ -1,7 +1,8 @@
 // How far apart floats are. Lengths are in units of the smallest positive float, so every float is
 // a whole number, and every gap between two neighbors is 2^scale for some scale.
-import big { Integer }
+import big { Integer, power }
 import ./ranks { Rank, Ranked }
+import ./values { magnitude_of, value_of }
 
 // The limit is the scale of the gaps between the largest F64s.
 pub type Scale = Int where 0 <= it <= 2045
@@ -58,6 +59,32 @@ pub inline fn missing_digits<T: Ranked>(steps: Int, scale: Scale) -> Int {
 pub fn exact_value<T: Ranked>(rank: Rank) -> Integer {
   require rank.abs() < T.infinite_rank
 
+  claim result.value() == value_of<T>(rank)
+
   scale = scale_above<T>(rank.abs())
+  proof significand_gives_value<T>(rank, scale)
   Integer.from_int(significand_of<T>(rank, scale)).shl(scale)
+}
+
+// A float is its significand times 2^scale, if the gap on either side of it has that scale.
+proof fn significand_gives_value<T: Ranked>(rank: Rank, scale: Scale) {
+  spec significand = rank.abs() - (scale << T.fraction_bits)
+
+  require 0 <= significand <= 2 << T.fraction_bits,
+    scale == 0 or significand >= 1 << T.fraction_bits
+
+  claim value_of<T>(rank) == significand_of<T>(rank, scale) * power(2, scale)
+
+  if significand < 1 << T.fraction_bits {
+    prove magnitude_of<T>(rank.abs()) == significand
+  } else if significand < 2 << T.fraction_bits {
+    prove rank.abs() / (1 << T.fraction_bits) == scale + 1
+    prove rank.abs() % (1 << T.fraction_bits) == significand - (1 << T.fraction_bits)
+  } else {
+    prove rank.abs() / (1 << T.fraction_bits) == scale + 2
+    prove rank.abs() % (1 << T.fraction_bits) == 0
+    prove power(2, scale + 1) == 2 * power(2, scale)
+  }
+
+  prove magnitude_of<T>(rank.abs()) == significand * power(2, scale)
 }

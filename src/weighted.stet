@@ -13,6 +13,7 @@ import ./spacing {
   Scale, ceiling_steps, exact_value, floor_steps, missing_digits, rank_of, widest_scale,
 }
 import ./span { Span }
+import ./values { values_increase }
 import ./words { Width }
 
 // `down` is toward negative infinity, and `up` toward positive infinity.
@@ -26,6 +27,7 @@ pub type Weighted<T: Ranked> {
   first_cell: Int,
   cells: Choice,
 }
+  claim @span.is_bounded() and @span.first < @span.last
   claim -(2 << T.fraction_bits) <= @first_cell
     and @first_cell + @cells.count <= 2 << T.fraction_bits
 
@@ -99,6 +101,9 @@ pub fn Weighted.count(self) -> u64 {
 pub fn Weighted.probability(self, rank: Rank) -> Probability {
   require @span.has(rank)
 
+  proof values_increase<T>(@span.low, @span.first)
+  proof values_increase<T>(@span.first, @span.last)
+  proof values_increase<T>(@span.last, @span.high)
   ratio(@twice_length(rank, rank).magnitude, @twice_length(@span.first, @span.last).magnitude)
 }
 
