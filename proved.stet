@@ -1,7 +1,14 @@
 // The package's promises, in terms of the floats' own comparisons and not of ranks. Each is a
 // function that makes the calls that a user would. Nothing imports this file.
-import ./everyfloat { Bits, End, Interval, Refusal, Rounding, Sampler }
+import ./everyfloat { Bits, End, Interval, Probability, Refusal, Rounding, Sampler }
 import ./src/ranks { Ranked }
+import ./src/shares { Reals, all_shares, share, shares_make_the_whole, whole }
+
+fn float_at<T: Ranked + Number>(end: End<T>) -> T {
+  match end {
+    :included(x) | :excluded(x) => x
+  }
+}
 
 // What it means for an interval to permit a float.
 spec fn permits<T: Ranked + Number>(low: End<T>, high: End<T>, x: T) -> Bool {
@@ -43,19 +50,17 @@ fn by_shorthand<T: Ranked + Number>(low: End<T>, high: End<T>) -> Interval<T> fa
   claim if Interval.new(low, high) fails refusal { fails refusal }
 
   // A refusal gives the right reason.
-  claim if is_nan(low) or is_nan(high) { fails :not_a_number } else { succeeds or fails :empty }
+  claim if F64(float_at(low)).is_nan() or F64(float_at(high)).is_nan() {
+    fails :not_a_number
+  } else {
+    succeeds or fails :empty
+  }
 
   match (low, high) {
     (:included(a), :included(b)) => Interval.closed(a, b)
     (:included(a), :excluded(b)) => Interval.closed_open(a, b)
     (:excluded(a), :included(b)) => Interval.open_closed(a, b)
     (:excluded(a), :excluded(b)) => Interval.open(a, b)
-  }
-}
-
-spec fn is_nan<T: Ranked + Number>(end: End<T>) -> Bool {
-  match end {
-    :included(x) | :excluded(x) => F64(x).is_nan()
   }
 }
 
@@ -70,11 +75,7 @@ fn count_is_right<T: Ranked + Number>(low: End<T>, high: End<T>) -> Bool {
   interval.count() == rest.count() + 1
 }
 
-spec fn is_finite<T: Ranked + Number>(end: End<T>) -> Bool {
-  match end {
-    :included(x) | :excluded(x) => F64(x).is_finite()
-  }
-}
+spec fn is_finite<T: Ranked + Number>(end: End<T>) -> Bool { F64(float_at(end)).is_finite() }
 
 pub type Mode = weighted(Rounding) | equally_likely | grid
 
@@ -127,21 +128,113 @@ fn reports_never_panic<T: Ranked + Number>(low: End<T>, high: End<T>, mode: Mode
   _ = (sampler.count(), sampler.step(), sampler.probability(x))
 }
 
+// Lengths need the exact values of floats, which src/values.stet gives by rank.
+spec fn rank_of<T: Ranked + Number>(x: T) -> Int { x.rank() else 0 }
+
+spec fn reals_between<T: Ranked + Number>(low: End<T>, high: End<T>, rounding: Rounding) -> Reals {
+  Reals {
+    low: rank_of(float_at(low)),
+    high: rank_of(float_at(high)),
+    has_low: low is :included(_),
+    has_high: high is :included(_),
+    rounding,
+  }
+}
+
+// A float's reported chance is its share of the real numbers that round to a permitted float.
+fn weighted_chance<T: Ranked + Number>(
+  low: End<T>,
+  high: End<T>,
+  rounding: Rounding,
+  x: T,
+) -> Probability {
+  spec reals = reals_between(low, high, rounding)
+  claim if succeeds and Interval.new(low, high) returns interval {
+    if not interval.has(x) {
+      result.is_zero()
+    } else if interval.count() == 1 {
+      result.is_ratio(1, 1)
+    } else {
+      result.is_ratio(share<T>(reals, rank_of(x)), whole<T>(reals))
+    }
+  }
+
+  Interval.new(low, high).weighted(rounding).probability(x)
+}
+
+// So the reported chances add up to 1.
+pub proof fn chances_add_up(reals: Reals) {
+  require reals.first() < reals.last()
+
+  claim all_shares<F64>(reals) == whole<F64>(reals) by { shares_make_the_whole<F64>(reals) }
+  claim all_shares<F32>(reals) == whole<F32>(reals) by { shares_make_the_whole<F32>(reals) }
+}
+
+// A weighted sampler's count is that of the floats that have a chance. Those are all the permitted
+// ones, but for an end that nothing rounds to.
+fn weighted_count_is_right<T: Ranked + Number>(
+  low: End<T>,
+  high: End<T>,
+  rounding: Rounding,
+  x: T,
+) -> Bool {
+  claim if succeeds { result }
+
+  interval = Interval.new(low, high)
+  sampler = interval.weighted(rounding)
+  drawable = match rounding {
+    :down if interval.count() > 1 => Interval.new(low, :excluded(float_at(high)))
+    :up if interval.count() > 1 => Interval.new(:excluded(float_at(low)), high)
+    else => interval
+  } catch _ {
+    return false
+  }
+
+  sampler.count() == drawable.count() and sampler.probability(x).is_zero() != drawable.has(x)
+}
+
+fn equal_chance<T: Ranked + Number>(interval: Interval<T>, x: T) -> Probability {
+  claim result.is_ratio(Int(interval.has(x)), interval.count())
+  claim interval.equally_likely().count() == interval.count()
+
+  interval.equally_likely().probability(x)
+}
+
 // A generic function is proved for the types that it's called with.
-pub fn for_f64(low: End<F64>, high: End<F64>, x: F64, mode: Mode, edit bits: Bits) {
+pub fn for_f64(
+  low: End<F64>,
+  high: End<F64>,
+  x: F64,
+  mode: Mode,
+  rounding: Rounding,
+  edit bits: Bits,
+) {
   _ = interval_is_right(low, high, x)
   _ = by_shorthand(low, high)
   _ = count_is_right(low, high)
   reports_never_panic(low, high, mode, x)
+  _ = weighted_chance(low, high, rounding, x)
+  _ = weighted_count_is_right(low, high, rounding, x)
+  _ = equal_chance(Interval.new(low, high), x)
   _ = draw_is_permitted(low, high, mode)
   _ = draw_from_is_permitted(low, high, mode, edit bits)
 }
 
-pub fn for_f32(low: End<F32>, high: End<F32>, x: F32, mode: Mode, edit bits: Bits) {
+pub fn for_f32(
+  low: End<F32>,
+  high: End<F32>,
+  x: F32,
+  mode: Mode,
+  rounding: Rounding,
+  edit bits: Bits,
+) {
   _ = interval_is_right(low, high, x)
   _ = by_shorthand(low, high)
   _ = count_is_right(low, high)
   reports_never_panic(low, high, mode, x)
+  _ = weighted_chance(low, high, rounding, x)
+  _ = weighted_count_is_right(low, high, rounding, x)
+  _ = equal_chance(Interval.new(low, high), x)
   _ = draw_is_permitted(low, high, mode)
   _ = draw_from_is_permitted(low, high, mode, edit bits)
 }

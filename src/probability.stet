@@ -20,6 +20,7 @@ pub fn ratio(part: Nat, whole: Nat) -> Probability {
   require not whole.is_zero()
 
   claim result.is_ratio(part.value(), whole.value())
+  claim result.is_zero() == part.is_zero()
 
   common = common_factor(whole, part)
   Probability { numerator: divided(part, common), denominator: divided(whole, common) }

@@ -9,6 +9,7 @@ import big { Integer }
 import ./choice { Choice }
 import ./probability { Probability, ratio }
 import ./ranks { Rank, Ranked }
+import ./shares { Reals, share, whole }
 import ./spacing {
   Scale, ceiling_steps, exact_value, floor_steps, missing_digits, rank_of, widest_scale,
 }
@@ -101,10 +102,25 @@ pub fn Weighted.count(self) -> u64 {
 pub fn Weighted.probability(self, rank: Rank) -> Probability {
   require @span.has(rank)
 
+  claim result.is_ratio(share<T>(@reals(), rank), whole<T>(@reals()))
+  claim result.is_zero()
+    == (@rounding == :down and rank == @span.high or @rounding == :up and rank == @span.low)
+
+  proof values_increase<T>(rank - 1, rank)
+  proof values_increase<T>(rank, rank + 1)
   proof values_increase<T>(@span.low, @span.first)
   proof values_increase<T>(@span.first, @span.last)
   proof values_increase<T>(@span.last, @span.high)
-  ratio(@twice_length(rank, rank).magnitude, @twice_length(@span.first, @span.last).magnitude)
+  (part, total) = (@twice_length(rank, rank), @twice_length(@span.first, @span.last))
+  prove part.value() == share<T>(@reals(), rank)
+  prove total.value() == whole<T>(@reals())
+  prove part.value() >= 0 and total.value() > 0
+  ratio(part.magnitude, total.magnitude)
+}
+
+spec fn Weighted.reals(self) -> Reals {
+  Span { low, high, first, last } = @span
+  Reals { low, high, has_low: first == low, has_high: last == high, rounding: @rounding }
 }
 
 // Twice the length of the part of the interval that rounds to the floats from `first` to `last`.
