@@ -89,10 +89,18 @@ pub fn Interval.has(self, x: T) -> Bool { x.rank() is some(rank) and @span.has(r
 pub fn Interval.count(self) -> u64 { @span.count() }
 
 // The least float that the interval permits.
-pub fn Interval.first(self) -> T { T.from_rank(@span.first) }
+pub fn Interval.first(self) -> T {
+  claim result.rank() == @span.first
+
+  T.from_rank(@span.first)
+}
 
 // The greatest float that the interval permits.
-pub fn Interval.last(self) -> T { T.from_rank(@span.last) }
+pub fn Interval.last(self) -> T {
+  claim result.rank() == @span.last
+
+  T.from_rank(@span.last)
+}
 
 // Draws as if by rounding a real number that's uniform between the ends, and starting again if that
 // gives an excluded end. With `:nearest`, every permitted float has a chance. Nothing rounds down
@@ -163,6 +171,8 @@ pub fn Sampler.draw_from(self, edit bits: Bits) -> T fails OutOfBits {
 // The exact chance that a draw from random bits is `x`. It's 0 for what the interval doesn't
 // permit.
 pub fn Sampler.probability(self, x: T) -> Probability {
+  claim if not @interval.has(x) { result.is_zero() }
+
   rank = x.rank() else return impossible()
   if not @interval.span.has(rank) { return impossible() }
   match @mode {
@@ -174,6 +184,8 @@ pub fn Sampler.probability(self, x: T) -> Probability {
 
 // How many different floats can be drawn.
 pub fn Sampler.count(self) -> u64 {
+  claim result > 0
+
   match @mode {
     :weighted(plan) => plan.count()
     :equal(choice) => choice.count
@@ -183,6 +195,12 @@ pub fn Sampler.count(self) -> u64 {
 
 // The distance between a grid's points. It's none for the other modes, and for a single point.
 pub fn Sampler.step(self) -> T? {
+  claim if @mode is :grid(plan) {
+    result is some(step) and step.rank() == plan.step()
+  } else {
+    result is none
+  }
+
   :grid(plan) = @mode else return none
   T.from_rank(plan.step())
 }

@@ -1,8 +1,10 @@
 // The package's promises, in terms of the floats' own comparisons and not of ranks. Each is a
 // function that makes the calls that a user would. Nothing imports this file.
 import ./everyfloat { Bits, End, Interval, Probability, Refusal, Rounding, Sampler }
+import ./src/grid { multiples_between }
 import ./src/ranks { Ranked }
 import ./src/shares { Reals, all_shares, share, shares_make_the_whole, whole }
+import ./src/values { gap_after, value_of }
 
 fn float_at<T: Ranked + Number>(end: End<T>) -> T {
   match end {
@@ -125,6 +127,8 @@ fn reports_never_panic<T: Ranked + Number>(low: End<T>, high: End<T>, mode: Mode
   claim never panics
 
   sampler = sampler_for(low, high, mode)
+  interval = sampler.interval
+  _ = (interval.count(), interval.has(x), interval.first(), interval.last())
   _ = (sampler.count(), sampler.step(), sampler.probability(x))
 }
 
@@ -200,6 +204,48 @@ fn equal_chance<T: Ranked + Number>(interval: Interval<T>, x: T) -> Probability 
   interval.equally_likely().probability(x)
 }
 
+spec fn worth<T: Ranked + Number>(x: T) -> Int { value_of<T>(rank_of(x)) }
+
+// A grid's step is the widest gap between two neighboring permitted floats.
+fn grid_step<T: Ranked + Number>(interval: Interval<T>, x: T) -> T? {
+  spec first = rank_of(interval.first())
+  spec last = rank_of(interval.last())
+  claim if succeeds { (result is none) == (first == last) }
+  claim if succeeds and result is some(step) {
+    worth(step) == gap_after<T>(first) or worth(step) == gap_after<T>(last - 1)
+  }
+
+  claim if succeeds and result is some(step) and first <= rank_of(x) < last {
+    gap_after<T>(rank_of(x)) <= worth(step)
+  }
+
+  interval.grid().step()
+}
+
+// A grid counts the multiples of its step that lie in the interval. It reports the same chance for
+// each of them, and none for any other float. If it has no step, it has the interval's one float.
+fn grid_chance<T: Ranked + Number>(interval: Interval<T>, x: T) -> Probability {
+  claim if succeeds and interval.grid() returns grid {
+    if grid.step() is some(step) {
+      grid.count()
+        == multiples_between(worth(interval.first()), worth(interval.last()), worth(step))
+    } else {
+      grid.count() == 1
+    }
+  }
+
+  claim if succeeds and interval.grid() returns grid {
+    if grid.step() is some(step) {
+      worth(step) > 0
+        and result.is_ratio(Int(interval.has(x) and worth(x) % worth(step) == 0), grid.count())
+    } else {
+      result.is_ratio(Int(interval.has(x)), 1)
+    }
+  }
+
+  interval.grid().probability(x)
+}
+
 // A generic function is proved for the types that it's called with.
 pub fn for_f64(
   low: End<F64>,
@@ -216,6 +262,8 @@ pub fn for_f64(
   _ = weighted_chance(low, high, rounding, x)
   _ = weighted_count_is_right(low, high, rounding, x)
   _ = equal_chance(Interval.new(low, high), x)
+  _ = grid_step(Interval.new(low, high), x)
+  _ = grid_chance(Interval.new(low, high), x)
   _ = draw_is_permitted(low, high, mode)
   _ = draw_from_is_permitted(low, high, mode, edit bits)
 }
@@ -235,6 +283,8 @@ pub fn for_f32(
   _ = weighted_chance(low, high, rounding, x)
   _ = weighted_count_is_right(low, high, rounding, x)
   _ = equal_chance(Interval.new(low, high), x)
+  _ = grid_step(Interval.new(low, high), x)
+  _ = grid_chance(Interval.new(low, high), x)
   _ = draw_is_permitted(low, high, mode)
   _ = draw_from_is_permitted(low, high, mode, edit bits)
 }

@@ -1,9 +1,17 @@
 // The finest evenly spaced grid whose points are all permitted floats. Its step is the widest gap
 // between two of those floats, and its points are the multiples of that step.
+
+part proofs/grid
+
+import big { exponents_add, power, power_of_two_is_monotonic, power_of_two_is_shift }
 import ./choice { Choice }
 import ./ranks { Rank, Ranked }
-import ./spacing { Scale, ceiling_steps, floor_steps, missing_digits, rank_of, widest_scale }
+import ./spacing {
+  Scale, ceiling_steps, floor_steps, floor_steps_divides, is_within, missing_digits, rank_of,
+  significand_gives_value, widest_scale,
+}
 import ./span { Span }
+import ./values { gap_after, gaps_double, value_of }
 import ./words { Width }
 
 // The step is 2^scale, and the lowest point is `first_point` steps from zero.
@@ -45,26 +53,52 @@ inline fn rank_of_steps<T: Ranked>(steps: Int, scale: Scale) -> Rank {
   steps.sign() * rank_of<T>(steps.abs() << shift, scale - shift)
 }
 
-pub fn Grid.count(self) -> u64 { @points.count }
+pub spec fn Grid.step_value(self) -> Int { power(2, @scale) }
 
-pub fn Grid.step(self) -> Rank { rank_of_steps<T>(1, @scale) }
+pub fn Grid.count(self) -> u64 {
+  claim result
+    == multiples_between(value_of<T>(@span.first), value_of<T>(@span.last), @step_value())
+
+  proof floor_steps_divides<T>(@span.last, @scale)
+  proof floor_steps_divides<T>(-@span.first, @scale)
+  proof is_floor(value_of<T>(@span.last), @step_value(), floor_steps<T>(@span.last, @scale))
+  proof is_floor(-value_of<T>(@span.first), @step_value(), floor_steps<T>(-@span.first, @scale))
+  @points.count
+}
+
+// How many multiples of `step` there are from `low` to `high`.
+pub spec fn multiples_between(low: Int, high: Int, step: Int) -> Int {
+  if step <= 0 { 0 } else { high.floor_div(step) + (-low).floor_div(step) + 1 }
+}
+
+pub fn Grid.step(self) -> Rank {
+  claim value_of<T>(result) == @step_value() and 0 < result < T.infinite_rank
+  claim every rank in @span.first..@span.last { gap_after<T>(rank) <= value_of<T>(result) } by {
+    widest_gap_is_at_an_end<T>(@span.first, @span.last, rank, @scale)
+  }
+
+  claim value_of<T>(result) == gap_after<T>(@span.first)
+    or value_of<T>(result) == gap_after<T>(@span.last - 1)
+
+  proof widest_gap_is_at_an_end<T>(@span.first, @span.last, @span.first, @scale)
+  proof steps_give_value<T>(1, @scale)
+  rank_of_steps<T>(1, @scale)
+}
 
 // Whether a permitted float is a point of the grid.
 pub fn Grid.has(self, rank: Rank) -> Bool {
   require rank.abs() < T.infinite_rank
 
+  claim if @span.has(rank) { result == (value_of<T>(rank) % @step_value() == 0) } by {
+    floor_steps_divides<T>(rank, @scale)
+    floor_steps_divides<T>(-rank, @scale)
+    floors_meet(
+      value_of<T>(rank),
+      @step_value(),
+      floor_steps<T>(rank, @scale),
+      floor_steps<T>(-rank, @scale),
+    )
+  }
+
   floor_steps<T>(rank, @scale) == ceiling_steps<T>(rank, @scale)
-}
-
-// Whether no gap between this float and zero is wider than 2^scale.
-spec fn is_within<T: Ranked>(rank: Rank, scale: Scale) -> Bool {
-  rank.abs() < T.infinite_rank and rank.abs() <= (scale + 2) << T.fraction_bits
-}
-
-// A multiple of the step that's at most a float has at most that float's rank.
-proof fn steps_stay_below<T: Ranked>(steps: Int, rank: Rank, scale: Scale) {
-  require is_within<T>(rank, scale), steps.abs() <= 2 << T.fraction_bits
-  require steps <= floor_steps<T>(rank, scale)
-
-  claim rank_of_steps<T>(steps, scale) <= rank by bits
 }

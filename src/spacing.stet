@@ -1,6 +1,9 @@
 // How far apart floats are. Lengths are in units of the smallest positive float, so every float is
 // a whole number, and every gap between two neighbors is 2^scale for some scale.
-import big { Integer, power }
+
+part proofs/spacing
+
+import big { Integer, exponents_add, power, power_of_two_is_monotonic, power_of_two_is_shift }
 import ./ranks { Rank, Ranked }
 import ./values { magnitude_of, value_of }
 
@@ -66,25 +69,7 @@ pub fn exact_value<T: Ranked>(rank: Rank) -> Integer {
   Integer.from_int(significand_of<T>(rank, scale)).shl(scale)
 }
 
-// A float is its significand times 2^scale, if the gap on either side of it has that scale.
-proof fn significand_gives_value<T: Ranked>(rank: Rank, scale: Scale) {
-  spec significand = rank.abs() - (scale << T.fraction_bits)
-
-  require 0 <= significand <= 2 << T.fraction_bits,
-    scale == 0 or significand >= 1 << T.fraction_bits
-
-  claim value_of<T>(rank) == significand_of<T>(rank, scale) * power(2, scale)
-
-  if significand < 1 << T.fraction_bits {
-    prove magnitude_of<T>(rank.abs()) == significand
-  } else if significand < 2 << T.fraction_bits {
-    prove rank.abs() / (1 << T.fraction_bits) == scale + 1
-    prove rank.abs() % (1 << T.fraction_bits) == significand - (1 << T.fraction_bits)
-  } else {
-    prove rank.abs() / (1 << T.fraction_bits) == scale + 2
-    prove rank.abs() % (1 << T.fraction_bits) == 0
-    prove power(2, scale + 1) == 2 * power(2, scale)
-  }
-
-  prove magnitude_of<T>(rank.abs()) == significand * power(2, scale)
+// Whether no gap between this float and zero is wider than 2^scale.
+pub spec fn is_within<T: Ranked>(rank: Rank, scale: Scale) -> Bool {
+  rank.abs() < T.infinite_rank and rank.abs() <= (scale + 2) << T.fraction_bits
 }

@@ -14,11 +14,15 @@ pub spec fn magnitude_of<T: Ranked>(bits: Int) -> Int {
   if exponent == 0 { fraction } else { (leading_one + fraction) * power(2, exponent - 1) }
 }
 
-pub proof fn gap_above<T: Ranked>(bits: Int) {
-  require bits >= 0
+// The distance from the float with this rank to the next one.
+pub spec fn gap_after<T: Ranked>(rank: Int) -> Int { value_of<T>(rank + 1) - value_of<T>(rank) }
 
-  claim magnitude_of<T>(bits + 1) - magnitude_of<T>(bits)
-    == power(2, bits / (1 << T.fraction_bits) - 1)
+// The gaps double with each exponent but the first, and they're the same on both sides of zero.
+pub proof fn gaps_double<T: Ranked>(rank: Int) {
+  spec bits = max(rank, -rank - 1)
+  claim gap_after<T>(rank) == power(2, bits / (1 << T.fraction_bits) - 1)
+
+  prove gap_after<T>(rank) == magnitude_of<T>(bits + 1) - magnitude_of<T>(bits)
 }
 
 // A greater rank is a greater value.
@@ -30,6 +34,6 @@ pub proof fn values_increase<T: Ranked>(low: Int, high: Int) {
 
   if low < high {
     values_increase<T>(low, high - 1)
-    gap_above<T>(if high > 0 { high - 1 } else { -high })
+    gaps_double<T>(high - 1)
   }
 }
