@@ -146,6 +146,7 @@ type Mode<T: Ranked> = weighted(Weighted<T>) | equal(Choice) | grid(Grid<T>)
 // call it once, and the bits that are left over are dropped. If it fails, so does the draw.
 pub fn Sampler.draw<T: Ranked, E>(self, next_word: fn() -> u64 fails E) -> T fails E {
   claim if succeeds { @interval.has(result) }
+  claim if succeeds { was_accepted(result) }
 
   var reader = WordReader.new()
   @draw_bits(width => reader.read(width, next_word))
@@ -156,9 +157,25 @@ pub fn Sampler.draw<T: Ranked, E>(self, next_word: fn() -> u64 fails E) -> T fai
 // afresh would have favored the results that need fewer bits.
 pub fn Sampler.draw_from(self, edit bits: Bits) -> T fails OutOfBits {
   claim if succeeds { @interval.has(result) } else { identical(bits, old bits) }
+  claim if succeeds { was_accepted(result) }
+
+  // It fails just if it needed a bit that wasn't there, so it never makes do without one.
+  claim fails == (supply.peek failed _)
+
+  // It starts at the first unused bit, and uses up all that it has read.
+  claim before supply.peek(_, start, _) { start == 0 or supply.peek returned _ }
+  claim if succeeds {
+    last supply.peek(_, start, size) returned _ and bits.is_rest_of(old bits, start + size)
+  }
 
   var offset = 0
   x = @draw_bits(width => {
+    // All that the draw learns of the supply is its next bits, each of them once.
+    claim fails == (old offset + width > bits.remaining())
+    claim if succeeds {
+      result == bits.number(old offset, width) and offset == old offset + width
+    }
+
     value = supply.peek(bits, offset, width)
     offset += width
     value
@@ -166,6 +183,11 @@ pub fn Sampler.draw_from(self, edit bits: Bits) -> T fails OutOfBits {
 
   supply.skip(edit bits, offset)
   x
+}
+
+// Whether the last attempt was accepted, and chose `x`. So `x` isn't a fallback.
+spec fn was_accepted<T: Ranked>(x: T) -> Bool {
+  last Sampler.attempt returned some(rank) and identical(x, T.from_rank(rank))
 }
 
 // The exact chance that a draw from random bits is `x`. It's 0 for what the interval doesn't
@@ -207,6 +229,12 @@ pub fn Sampler.step(self) -> T? {
 
 inline fn Sampler.draw_bits<T: Ranked, E>(self, read_bits: fn(Width) -> u64 fails E) -> T fails E {
   claim if succeeds { @interval.has(result) }
+  claim if succeeds { was_accepted(result) }
+
+  // An accepted attempt is never passed over.
+  claim before Sampler.attempt {
+    every Sampler.attempt returned outcome { outcome is none }
+  }
 
   loop {
     if @attempt(read_bits) is some(rank) { return T.from_rank(rank) }

@@ -99,14 +99,19 @@ fn sampler_for<T: Ranked + Number>(low: End<T>, high: End<T>, mode: Mode) -> Sam
   }
 }
 
+pub data Unplugged {}
+
 // Stands for any generator, since a proof knows nothing of its answers.
 pub port Generator {
-  next() -> u64
+  next() -> u64 fails Unplugged
 }
 
 fn draw_is_permitted<T: Ranked + Number>(low: End<T>, high: End<T>, mode: Mode) -> T {
   claim never panics
   claim if succeeds { permits(low, high, result) }
+
+  // A generator that fails is never made up for.
+  claim if succeeds { Generator.next never failed }
 
   sampler_for(low, high, mode).draw(() => Generator.next())
 }
