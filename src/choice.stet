@@ -3,6 +3,9 @@
 // This is Lemire's method. Some bits are read as a fraction and multiplied by the count, and the
 // whole part of the product is the choice. Some choices are reached by one more fraction than the
 // rest, and that extra fraction, which leaves the largest remainder, is rejected.
+
+part proofs/choice
+
 import ./words { Width, drop_top_bits, top_bits }
 
 // With this many more bits than the count needs, under 1 attempt in 16 is rejected, and a weighted
@@ -11,6 +14,7 @@ import ./words { Width, drop_top_bits, top_bits }
 const spare_bits = 4
 
 pub type Choice { pub readonly count: u64, width: Width, largest_remainder: u64 } where count > 0
+  claim @count <= 1 << @width and is_limit(@largest_remainder, @count, @width)
 
 pub fn Choice.new(count: u64) -> Choice {
   require count > 0
@@ -31,7 +35,21 @@ pub fn Choice.new(count: u64) -> Choice {
 pub inline fn Choice.attempt<E>(self, read_bits: fn(Width) -> u64 fails E) -> u64? fails E {
   claim if succeeds and result is some(index) { index < @count }
 
-  fraction = drop_top_bits(read_bits(@width), 64 - @width)
+  @pick(read_bits(@width))
+}
+
+// `choices_are_equally_likely` proves that this favors no choice.
+inline fn Choice.pick(self, pattern: u64) -> u64? {
+  claim if result is some(index) { index < @count }
+
+  fraction = drop_top_bits(pattern, 64 - @width)
   if fraction *% @count > @largest_remainder { return none }
   fraction.mul_high(@count)
+}
+
+// Whether just the remainders of the 2^width % count extra fractions are above this one.
+spec fn is_limit(largest_remainder: Int, count: Int, width: Width) -> Bool {
+  opaque
+
+  count > 0 and largest_remainder == (1 << 64) - 1 - ((1 << width) % count) * (1 << (64 - width))
 }

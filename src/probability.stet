@@ -1,8 +1,24 @@
+// Exact chances.
+
+part proofs/probability
+
 import big { Nat }
 
 // An exact chance, as a fraction in lowest terms. It prints as "3/8".
 pub type Probability { pub readonly numerator: Nat, pub readonly denominator: Nat }
   where not denominator.is_zero()
+  claim is_reduced(@numerator.value(), @denominator.value())
+
+// A whole number of any size, where `every factor: Int` would only cover 64 bits.
+spec data Factor { value: Int }
+
+spec fn is_reduced(a: Int, b: Int) -> Bool {
+  opaque
+
+  every factor: Factor {
+    factor.value <= 1 or a % factor.value != 0 or b % factor.value != 0
+  }
+}
 
 pub Probability is Equal
 
@@ -23,12 +39,14 @@ pub fn ratio(part: Nat, whole: Nat) -> Probability {
   claim result.is_zero() == part.is_zero()
 
   common = common_factor(whole, part)
+  proof dividing_by_gcd_reduces(whole.value(), part.value())
   Probability { numerator: divided(part, common), denominator: divided(whole, common) }
 }
 
 // The greatest common divisor, by Euclid's algorithm. `Nat.gcd` claims nothing of its result, and
 // `div_rem` recurses, so neither could be shown not to cause a panic.
 fn common_factor(a: Nat, b: Nat) -> Nat {
+  claim terminates
   claim result.value() == gcd(a.value(), b.value())
 
   var dividend = copy a, divisor = copy b

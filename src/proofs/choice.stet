@@ -1,0 +1,48 @@
+// Why a choice is fair.
+
+part of choice
+
+// Each choice is picked by one run of bit patterns and by no others. The run's length is `share`,
+// which doesn't depend on the choice.
+pub proof fn choices_are_equally_likely(choice: Choice, index: u64, pattern: u64) {
+  spec patterns = 1 << choice.width
+
+  require index < choice.count, pattern < patterns
+
+  spec share = patterns / choice.count
+  spec start = (index * patterns + choice.count - 1) / choice.count
+  claim share > 0 and start + share <= patterns
+  claim (choice.pick(pattern) == index) == (start <= pattern < start + share)
+
+  spec scale = 1 << (64 - choice.width)
+  spec product = Int(pattern) * choice.count
+  spec fraction = drop_top_bits(pattern, 64 - choice.width)
+  prove patterns * scale == 1 << 64
+  prove fraction == pattern * scale
+  prove Int(fraction) * choice.count == product * scale
+  scaled_division(product, patterns, scale)
+  prove fraction.mul_high(choice.count) == product / patterns
+  prove fraction *% choice.count == (product % patterns) * scale
+  prove choice.largest_remainder == (patterns - patterns % choice.count) * scale - 1
+  prove (fraction *% choice.count <= choice.largest_remainder)
+    == (product % patterns < share * choice.count)
+  accepted_run(patterns, choice.count, index, pattern)
+}
+
+proof fn scaled_division(n: Int, divisor: Int, scale: Int) {
+  require n >= 0, divisor > 0, scale > 0
+
+  claim (n * scale) / (divisor * scale) == n / divisor
+  claim (n * scale) % (divisor * scale) == (n % divisor) * scale
+}
+
+proof fn accepted_run(patterns: Int, count: Int, index: Int, pattern: Int) {
+  require 0 <= index < count <= patterns, 0 <= pattern
+
+  spec share = patterns / count
+  spec start = (index * patterns + count - 1) / count
+  spec product = pattern * count
+  claim share > 0 and start + share <= patterns
+  claim (product / patterns == index and product % patterns < share * count)
+    == (start <= pattern < start + share)
+}
