@@ -145,7 +145,7 @@ type Mode<T: Ranked> = weighted(Weighted<T>) | equal(Choice) | grid(Grid<T>)
 // Draws a float, with bits from a generator that returns 64 random bits at each call. Most draws
 // call it once, and the bits that are left over are dropped. If it fails, so does the draw.
 pub fn Sampler.draw<T: Ranked, E>(self, next_word: fn() -> u64 fails E) -> T fails E {
-  claim if succeeds { @interval.has(result) }
+  claim if succeeds { @interval.has(result) and @may_draw(result) }
   claim if succeeds { was_accepted(result) }
 
   var reader = WordReader.new()
@@ -156,8 +156,9 @@ pub fn Sampler.draw<T: Ranked, E>(self, next_word: fn() -> u64 fails E) -> T fai
 // too few, it uses none. So after `bits.add(more)`, the next call finishes the same draw. Starting
 // afresh would have favored the results that need fewer bits.
 pub fn Sampler.draw_from(self, edit bits: Bits) -> T fails OutOfBits {
-  claim if succeeds { @interval.has(result) } else { identical(bits, old bits) }
+  claim if succeeds { @interval.has(result) and @may_draw(result) }
   claim if succeeds { was_accepted(result) }
+  claim if fails { identical(bits, old bits) }
 
   // It fails just if it needed a bit that wasn't there, so it never makes do without one.
   claim fails == (supply.peek failed _)
@@ -185,15 +186,31 @@ pub fn Sampler.draw_from(self, edit bits: Bits) -> T fails OutOfBits {
   x
 }
 
+// Whether a draw may be `x`.
+spec fn Sampler.may_draw(self, x: T) -> Bool {
+  x.rank() is some(rank) and @interval.span.has(rank) and @reaches(rank)
+}
+
+// Whether the mode gives a chance to the permitted float with this rank.
+spec fn Sampler.reaches(self, rank: Int) -> Bool {
+  opaque
+
+  match @mode {
+    :weighted(plan) => plan.is_reachable(rank)
+    :equal(_) => true
+    :grid(plan) => plan.is_point(rank)
+  }
+}
+
 // Whether the last attempt was accepted, and chose `x`. So `x` isn't a fallback.
 spec fn was_accepted<T: Ranked>(x: T) -> Bool {
-  last Sampler.attempt returned some(rank) and identical(x, T.from_rank(rank))
+  last Sampler.attempt returned some(rank) and x.rank() == rank
 }
 
 // The exact chance that a draw from random bits is `x`. It's 0 for what the interval doesn't
 // permit.
 pub fn Sampler.probability(self, x: T) -> Probability {
-  claim if not @interval.has(x) { result.is_zero() }
+  claim result.is_zero() != @may_draw(x)
 
   rank = x.rank() else return impossible()
   if not @interval.span.has(rank) { return impossible() }
@@ -228,7 +245,7 @@ pub fn Sampler.step(self) -> T? {
 }
 
 inline fn Sampler.draw_bits<T: Ranked, E>(self, read_bits: fn(Width) -> u64 fails E) -> T fails E {
-  claim if succeeds { @interval.has(result) }
+  claim if succeeds { @may_draw(result) }
   claim if succeeds { was_accepted(result) }
 
   // An accepted attempt is never passed over.
@@ -244,7 +261,7 @@ inline fn Sampler.draw_bits<T: Ranked, E>(self, read_bits: fn(Width) -> u64 fail
 // Returns none if the bits were rejected, and the draw has to start again with new ones.
 inline fn Sampler.attempt<T: Ranked, E>(self, read_bits: fn(Width) -> u64 fails E) -> Rank?
     fails E {
-  claim if succeeds and result is some(rank) { @interval.span.has(rank) }
+  claim if succeeds and result is some(rank) { @interval.span.has(rank) and @reaches(rank) }
 
   match @mode {
     :weighted(plan) => plan.attempt(read_bits)

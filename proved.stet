@@ -128,6 +128,19 @@ fn draw_from_is_permitted<T: Ranked + Number>(
   sampler_for(low, high, mode).draw_from(edit bits)
 }
 
+// A float whose reported chance is 0 is never drawn. So a draw from a grid is always on the grid.
+fn chances_of_draws<T: Ranked + Number>(
+  sampler: Sampler<T>,
+  edit bits: Bits,
+) -> (Probability, Probability) {
+  claim if succeeds { not result.0.is_zero() and not result.1.is_zero() }
+
+  (
+    sampler.probability(sampler.draw(() => Generator.next())),
+    sampler.probability(sampler.draw_from(edit bits)),
+  )
+}
+
 fn reports_never_panic<T: Ranked + Number>(low: End<T>, high: End<T>, mode: Mode, x: T) {
   claim never panics
 
@@ -269,6 +282,7 @@ pub fn for_f64(
   _ = equal_chance(Interval.new(low, high), x)
   _ = grid_step(Interval.new(low, high), x)
   _ = grid_chance(Interval.new(low, high), x)
+  _ = chances_of_draws(sampler_for(low, high, mode), edit bits)
   _ = draw_is_permitted(low, high, mode)
   _ = draw_from_is_permitted(low, high, mode, edit bits)
 }
@@ -290,6 +304,7 @@ pub fn for_f32(
   _ = equal_chance(Interval.new(low, high), x)
   _ = grid_step(Interval.new(low, high), x)
   _ = grid_chance(Interval.new(low, high), x)
+  _ = chances_of_draws(sampler_for(low, high, mode), edit bits)
   _ = draw_is_permitted(low, high, mode)
   _ = draw_from_is_permitted(low, high, mode, edit bits)
 }

@@ -40,10 +40,12 @@ pub fn Grid.new(span: Span<T>) -> Grid<T> {
 pub inline fn Grid.attempt<T: Ranked, E>(self, read_bits: fn(Width) -> u64 fails E) -> Rank?
     fails E {
   claim if succeeds and result is some(rank) { @span.has(rank) }
+  claim if succeeds and result is some(rank) { @is_point(rank) }
 
   steps = @first_point + Int(try @points.attempt(read_bits))
   proof steps_stay_below<T>(steps, @span.last, @scale)
   proof steps_stay_below<T>(-steps, -@span.first, @scale)
+  proof steps_give_value<T>(steps, @scale)
   rank_of_steps<T>(steps, @scale)
 }
 
@@ -54,6 +56,12 @@ inline fn rank_of_steps<T: Ranked>(steps: Int, scale: Scale) -> Rank {
 }
 
 pub spec fn Grid.step_value(self) -> Int { power(2, @scale) }
+
+pub spec fn Grid.is_point(self, rank: Int) -> Bool {
+  opaque
+
+  value_of<T>(rank) % @step_value() == 0
+}
 
 pub fn Grid.count(self) -> u64 {
   claim result
@@ -89,7 +97,7 @@ pub fn Grid.step(self) -> Rank {
 pub fn Grid.has(self, rank: Rank) -> Bool {
   require rank.abs() < T.infinite_rank
 
-  claim if @span.has(rank) { result == (value_of<T>(rank) % @step_value() == 0) } by {
+  claim if @span.has(rank) { result == @is_point(rank) } by {
     floor_steps_divides<T>(rank, @scale)
     floor_steps_divides<T>(-rank, @scale)
     floors_meet(

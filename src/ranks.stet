@@ -29,7 +29,11 @@ pub F64 is Ranked {
     if @bits() >> 63 == 1 { -magnitude } else { magnitude }
   }
 
-  fn from_rank(rank: Rank) -> F64 { F64.from_bits((u64(rank < 0) << 63) | u64(rank.abs())) }
+  fn from_rank(rank: Rank) -> F64 {
+    claim result.rank() == rank
+
+    F64.from_bits((u64(rank < 0) << 63) | u64(rank.abs()))
+  }
 }
 
 pub F32 is Ranked {
@@ -42,5 +46,9 @@ pub F32 is Ranked {
     if @bits() >> 31 == 1 { -magnitude } else { magnitude }
   }
 
-  fn from_rank(rank: Rank) -> F32 { F32.from_bits((u32(rank < 0) << 31) | u32(rank.abs())) }
+  fn from_rank(rank: Rank) -> F32 {
+    claim if rank.abs() <= F32.infinite_rank { result.rank() == rank }
+
+    F32.from_bits((u32(rank < 0) << 31) | u32(rank.abs()))
+  }
 }

@@ -45,6 +45,8 @@ pub fn Weighted.new(span: Span<T>, rounding: Rounding) -> Weighted<T> {
 // Returns the rank of a permitted float, or none if the bits were rejected.
 pub inline fn Weighted.attempt<T: Ranked, E>(self, read_bits: fn(Width) -> u64 fails E) -> Rank?
     fails E {
+  claim if succeeds and result is some(rank) { @span.has(rank) and @is_reachable(rank) }
+
   cell = @first_cell + Int(try @cells.attempt(read_bits))
   below = choose_gap<T, E>(cell, @scale, read_bits)
   if below < @span.low or below >= @span.high { return none }
@@ -87,6 +89,15 @@ inline fn choose_gap<T: Ranked, E>(
   }
 }
 
+// Whether any real number of the interval rounds to this permitted float.
+pub spec fn Weighted.is_reachable(self, rank: Int) -> Bool {
+  match @rounding {
+    :nearest => true
+    :down => rank < @span.high
+    :up => rank > @span.low
+  }
+}
+
 // How many permitted floats something rounds to.
 pub fn Weighted.count(self) -> u64 {
   has_unreachable_end = match @rounding {
@@ -103,8 +114,7 @@ pub fn Weighted.probability(self, rank: Rank) -> Probability {
   require @span.has(rank)
 
   claim result.is_ratio(share<T>(@reals(), rank), whole<T>(@reals()))
-  claim result.is_zero()
-    == (@rounding == :down and rank == @span.high or @rounding == :up and rank == @span.low)
+  claim result.is_zero() != @is_reachable(rank)
 
   proof values_increase<T>(rank - 1, rank)
   proof values_increase<T>(rank, rank + 1)
