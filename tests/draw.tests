@@ -17,6 +17,11 @@ test "zero is as likely as its neighbors, and is drawn as +0" {
   expect draws.all(x => x.bits() != F64(-0.0).bits())
 }
 
+test "an F32 zero is drawn as +0 too" {
+  expect Interval<F32>.closed(-0.0, -0.0).weighted().draw(unplugged).bits() == 0
+  expect Interval<F32>.closed(-1.0, 1.0).grid().draw(() => 1 << 63).bits() == 0
+}
+
 data Unplugged {}
 
 fn unplugged() -> u64 { fail Unplugged {} }

@@ -23,7 +23,9 @@ pub fn expect_path<T: Format + Number>(
     bits.add(piece)
   }
 
-  expect F64(sampler.draw_from(edit bits)) == result
+  // Adding 0 turns -0 into +0, which is how zero has to be drawn.
+  expected = (result + 0.0).bits()
+  expect F64(sampler.draw_from(edit bits)).bits() == expected
   expect bits.remaining() == 8 * bytes.size - path.size
 
   var words = 0
@@ -33,5 +35,5 @@ pub fn expect_path<T: Format + Number>(
     padded.load_be64(8 * (words - 1))
   })
 
-  expect F64(drawn) == result and words == path.size.ceil_div(64)
+  expect F64(drawn).bits() == expected and words == path.size.ceil_div(64)
 }

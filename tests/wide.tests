@@ -1,8 +1,8 @@
-// Weighted draws from real intervals that are far too wide to try every sequence of bits. These
+// Draws from real intervals that are far too wide to try every sequence of bits. These
 // tests work backward: they choose a result, spell out the bits that should lead to it with plain
 // arithmetic, and expect that draw. How many bits that takes also shows how likely it is.
 import big { Integer }
-import everyfloat { Format, Interval }
+import everyfloat { Format, Interval, Sampler }
 import random
 import ./exact { ceiling_div, floor_div, units }
 import ./spelled { expect_path }
@@ -12,20 +12,30 @@ fn binary(n: Integer, width: Int) -> Text {
   if width == 0 { "" } else { n.to_radix(2).pad_start(width, '0') }
 }
 
+// The first bits that choose the alternative with `index` others below it.
+fn path_to_choice(index: Integer, count: Integer) -> Text {
+  needed = count.sub_int(1).magnitude.bit_length()
+  width = if count.magnitude.count_ones() == 1 { needed } else { min(needed + 4, 64) }
+  binary(ceiling_div(index.shl(width), count), width)
+}
+
+fn cell_size_of(low: F64, high: F64, next: fn(F64, F64) -> F64) -> Integer {
+  units(max(next(low, high) - low, high - next(high, low)))
+}
+
 // The bits that put the real number in the gap above `x`. `next` steps a float toward another.
 fn path_to_gap(low: F64, high: F64, x: F64, next: fn(F64, F64) -> F64) -> Text {
-  cell_size = units(max(next(low, high) - low, high - next(high, low)))
+  cell_size = cell_size_of(low, high, next)
   first_cell = floor_div(units(low), cell_size)
   count = ceiling_div(units(high), cell_size).sub(first_cell)
-  needed = count.sub_int(1).magnitude.bit_length()
-  width = if count.magnitude.count_ones() == 1 { needed } else { needed + 4 }
-  choice = ceiling_div(floor_div(units(x), cell_size).sub(first_cell).shl(width), count)
+  to_cell = path_to_choice(floor_div(units(x), cell_size).sub(first_cell), count)
 
-  gap = units(next(x, high) - x)
-  inner = units(min(x.abs(), next(x, high).abs()))
+  above = next(x, F64.infinity())
+  gap = units(above - x)
+  inner = units(min(x.abs(), above.abs()))
   within_cell = inner.sub(floor_div(inner, cell_size).mul(cell_size))
   depth = cell_size.magnitude.bit_length() - gap.magnitude.bit_length()
-  binary(choice, width) + binary(floor_div(within_cell, gap), depth)
+  to_cell + binary(floor_div(within_cell, gap), depth)
 }
 
 fn expect_gap<T: Format + Number>(floats: [T], next: fn(F64, F64) -> F64) {
@@ -66,4 +76,80 @@ test "so are the landmarks, even in a range that's too wide to subtract" {
   end = each(F64.max_value(), 1.0)
   expect_gap([-end, each(landmarks), end], next_f64)
   expect_gap([0.0, each(landmarks), end], next_f64)
+}
+
+// These paths can be hundreds of bytes long, so each is given all at once.
+fn expect_draw<T: Format + Number>(sampler: Sampler<T>, path: Str, result: F64) {
+  expect_path(sampler, path, result, piece_size: 1 + path.size)
+}
+
+// The real numbers that round to an excluded end, or that lie just past an end, draw nothing. They
+// aren't given to the nearest permitted float, which still gets its own.
+fn expect_open_ends<T: Format + Number>(floats: [T], next: fn(F64, F64) -> F64) {
+  sorted = floats.sorted_by(x => F64(x))
+  (low, x, high) = (F64(sorted[0]), F64(sorted[1]), F64(sorted[2]))
+  (first, last) = (next(low, high), next(high, low))
+  if not (first <= x < last) { return }
+  interval = Interval.open(sorted[0], sorted[2])
+  lowest = path_to_gap(low, high, low, next)
+  inner = path_to_gap(low, high, x, next)
+  highest = path_to_gap(low, high, last, next)
+  expect_draw(interval.weighted(), lowest + "1", first)
+  expect_draw(interval.weighted(), highest + "0", last)
+  expect_draw(interval.weighted(), lowest + "0" + highest + "1" + inner + "0", x)
+  expect_draw(interval.weighted(:down), highest, last)
+  expect_draw(interval.weighted(:down), lowest + inner, x)
+  expect_draw(interval.weighted(:up), lowest, first)
+  expect_draw(interval.weighted(:up), highest + inner, next(x, high))
+
+  // Only an end that's not at the edge of a cell has real numbers past it that can be chosen.
+  cell_size = cell_size_of(low, high, next)
+  for (end, outside) in [(low, next(low, -F64.infinity())), (high, high)] {
+    if floor_div(units(end), cell_size) == ceiling_div(units(end), cell_size) { continue }
+    path = path_to_gap(low, high, outside, next) + inner
+    closed = Interval.closed(sorted[0], sorted[2])
+    expect_draw(closed.weighted(), path + "0", x)
+    expect_draw(closed.weighted(:down), path, x)
+    expect_draw(closed.weighted(:up), path, next(x, high))
+  }
+}
+
+// With equal chances and on a grid, the nth alternative is the nth float that can be drawn.
+fn expect_in_order<T: Format + Number>(floats: [T]) {
+  [low, x, high] = floats.sorted_by(x => F64(x)) else panic("there are three")
+  if low == high { return }
+  interval = Interval.closed(low, high)
+  index = Integer.from_i128(Interval.closed(low, x).count() - 1)
+  path = path_to_choice(index, Integer.from_i128(interval.count()))
+  expect_path(interval.equally_likely(), path, F64(x))
+
+  grid = interval.grid()
+  step = F64(grid.step() else panic("two floats make two points"))
+  first_point = ceiling_div(units(F64(low)), units(step))
+  steps = floor_div(units(F64(x)), units(step))
+  if steps.compare(first_point) < 0 { return }
+  point = F64(steps.to_int() else panic("it has at most 54 digits")) * step
+  expect_path(grid, path_to_choice(steps.sub(first_point), Integer.from_i128(grid.count())), point)
+}
+
+test "in any interval, no float gets the bits of another, or of an excluded end" (seed: u64) {
+  var rng = random.new(seed)
+  f64s = List.filled_by(3, _ => F64.from_bits(rng.next()))
+  f32s = List.filled_by(3, _ => F32.from_bits(u32.wrap(rng.next())))
+  if f64s.all(x => x.is_finite()) {
+    expect_open_ends(f64s, next_f64)
+    expect_in_order(f64s)
+  }
+
+  if f32s.all(x => x.is_finite()) {
+    expect_open_ends(f32s, next_f32)
+    expect_in_order(f32s)
+  }
+}
+
+test "nor does any among the landmarks" {
+  end = each(F64.max_value(), 1.0)
+  floats = [each(-end, 0.0), each(landmarks), end]
+  expect_open_ends(floats, next_f64)
+  expect_in_order(floats)
 }
