@@ -1,4 +1,4 @@
-// The package's promises, in terms of the floats' own comparisons and not of ranks. Each is a
+// The package's promises, in terms of the floats' own comparisons and exact values. Each is a
 // function that makes the calls that a user would. Nothing imports this file.
 import ./everyfloat { Bits, End, Interval, Probability, Refusal, Rounding, Sampler }
 import ./src/grid { multiples_between }
@@ -6,7 +6,7 @@ import ./src/ranks { Ranked }
 import ./src/shares { Reals, all_shares, share, shares_make_the_whole, whole }
 import ./src/values { gap_after, value_of }
 
-fn float_at<T: Ranked + Number>(end: End<T>) -> T {
+spec fn float_at<T: Ranked + Number>(end: End<T>) -> T {
   match end {
     :included(x) | :excluded(x) => x
   }
@@ -204,9 +204,9 @@ fn weighted_count_is_right<T: Ranked + Number>(
 
   interval = Interval.new(low, high)
   sampler = interval.weighted(rounding)
-  drawable = match rounding {
-    :down if interval.count() > 1 => Interval.new(low, :excluded(float_at(high)))
-    :up if interval.count() > 1 => Interval.new(:excluded(float_at(low)), high)
+  drawable = match (rounding, low, high) {
+    (:down, _, :included(end)) if interval.count() > 1 => Interval.new(low, :excluded(end))
+    (:up, :included(end), _) if interval.count() > 1 => Interval.new(:excluded(end), high)
     else => interval
   } catch _ {
     return false
@@ -215,6 +215,7 @@ fn weighted_count_is_right<T: Ranked + Number>(
   sampler.count() == drawable.count() and sampler.probability(x).is_zero() != drawable.has(x)
 }
 
+// With equal chances, every permitted float is counted, and is reported as likely as the others.
 fn equal_chance<T: Ranked + Number>(interval: Interval<T>, x: T) -> Probability {
   claim result.is_ratio(Int(interval.has(x)), interval.count())
   claim interval.equally_likely().count() == interval.count()
@@ -264,21 +265,16 @@ fn grid_chance<T: Ranked + Number>(interval: Interval<T>, x: T) -> Probability {
   interval.grid().probability(x)
 }
 
-// A generic function is proved for the types that it's called with.
-pub fn for_f64(
-  low: End<F64>,
-  high: End<F64>,
-  x: F64,
-  mode: Mode,
-  rounding: Rounding,
-  edit bits: Bits,
-) {
+fn for_format<T: Ranked + Number>(low: End<T>, high: End<T>, x: T, mode: Mode, edit bits: Bits) {
   _ = interval_is_right(low, high, x)
   _ = by_shorthand(low, high)
   _ = count_is_right(low, high)
   reports_never_panic(low, high, mode, x)
-  _ = weighted_chance(low, high, rounding, x)
-  _ = weighted_count_is_right(low, high, rounding, x)
+  if mode is :weighted(rounding) {
+    _ = weighted_chance(low, high, rounding, x)
+    _ = weighted_count_is_right(low, high, rounding, x)
+  }
+
   _ = equal_chance(Interval.new(low, high), x)
   _ = grid_step(Interval.new(low, high), x)
   _ = grid_chance(Interval.new(low, high), x)
@@ -287,24 +283,11 @@ pub fn for_f64(
   _ = draw_from_is_permitted(low, high, mode, edit bits)
 }
 
-pub fn for_f32(
-  low: End<F32>,
-  high: End<F32>,
-  x: F32,
-  mode: Mode,
-  rounding: Rounding,
-  edit bits: Bits,
-) {
-  _ = interval_is_right(low, high, x)
-  _ = by_shorthand(low, high)
-  _ = count_is_right(low, high)
-  reports_never_panic(low, high, mode, x)
-  _ = weighted_chance(low, high, rounding, x)
-  _ = weighted_count_is_right(low, high, rounding, x)
-  _ = equal_chance(Interval.new(low, high), x)
-  _ = grid_step(Interval.new(low, high), x)
-  _ = grid_chance(Interval.new(low, high), x)
-  _ = chances_of_draws(sampler_for(low, high, mode), edit bits)
-  _ = draw_is_permitted(low, high, mode)
-  _ = draw_from_is_permitted(low, high, mode, edit bits)
+// A generic function is proved for the types that it's called with.
+pub fn for_f64(low: End<F64>, high: End<F64>, x: F64, mode: Mode, edit bits: Bits) {
+  for_format(low, high, x, mode, edit bits)
+}
+
+pub fn for_f32(low: End<F32>, high: End<F32>, x: F32, mode: Mode, edit bits: Bits) {
+  for_format(low, high, x, mode, edit bits)
 }
