@@ -67,6 +67,7 @@ pub fn Grid.count(self) -> u64 {
   claim result
     == multiples_between(value_of<T>(@span.first), value_of<T>(@span.last), @step_value())
 
+  // The highest point is the last float rounded down, and the lowest is the mirror image of that.
   proof floor_steps_divides<T>(@span.last, @scale)
   proof floor_steps_divides<T>(-@span.first, @scale)
   proof is_floor(value_of<T>(@span.last), @step_value(), floor_steps<T>(@span.last, @scale))
@@ -98,6 +99,7 @@ pub fn Grid.has(self, rank: Rank) -> Bool {
   require rank.abs() < T.infinite_rank
 
   claim if @span.has(rank) { result == @is_point(rank) } by {
+    // Both sides of the comparison are exact divisions.
     floor_steps_divides<T>(rank, @scale)
     floor_steps_divides<T>(-rank, @scale)
     floors_meet(

@@ -65,6 +65,8 @@ pub fn exact_value<T: Ranked>(rank: Rank) -> Integer {
   claim result.value() == value_of<T>(rank)
 
   scale = scale_above<T>(rank.abs())
+
+  // Without this step, the proof takes some 20 seconds.
   proof significand_gives_value<T>(rank, scale)
   Integer.from_int(significand_of<T>(rank, scale)).shl(scale)
 }

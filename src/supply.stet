@@ -88,7 +88,6 @@ proof fn halves_make_number(bytes: [u8], position: Int, width: Width, high: u64,
 
   claim top_bits((high << 32) | low, width) == number_at(bytes, position, width)
 
-  numbers_join(bytes, position, 32, 32)
   numbers_join(bytes, position, width, 64 - width)
   prove (high << 32) | low == number_at(bytes, position, 64)
 }

@@ -123,8 +123,6 @@ pub fn Weighted.probability(self, rank: Rank) -> Probability {
   proof values_increase<T>(@span.last, @span.high)
   (part, total) = (@twice_length(rank, rank), @twice_length(@span.first, @span.last))
   prove part.value() == share<T>(@reals(), rank)
-  prove total.value() == whole<T>(@reals())
-  prove part.value() >= 0 and total.value() > 0
   ratio(part.magnitude, total.magnitude)
 }
 

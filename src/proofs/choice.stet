@@ -17,12 +17,8 @@ pub proof fn choices_are_equally_likely(choice: Choice, index: u64, pattern: u64
   spec scale = 1 << (64 - choice.width)
   spec product = Int(pattern) * choice.count
   spec fraction = drop_top_bits(pattern, 64 - choice.width)
-  prove patterns * scale == 1 << 64
   prove fraction == pattern * scale
-  prove Int(fraction) * choice.count == product * scale
   scaled_division(product, patterns, scale)
-  prove fraction.mul_high(choice.count) == product / patterns
-  prove fraction *% choice.count == (product % patterns) * scale
   prove choice.largest_remainder == (patterns - patterns % choice.count) * scale - 1
   prove (fraction *% choice.count <= choice.largest_remainder)
     == (product % patterns < share * choice.count)

@@ -38,8 +38,7 @@ proof fn widest_gap_is_at_an_end<T: Ranked>(low: Int, high: Int, rank: Int, scal
   claim gap_after<T>(if -low > high { low } else { high - 1 }) == power(2, scale)
 
   gaps_double<T>(low)
-  gaps_double<T>(rank)
-  gaps_double<T>(high - 1)
+  gaps_double<T>(high - 1)  // Either end may have the widest gap.
   power_of_two_is_monotonic(max(rank, -rank - 1) / (1 << T.fraction_bits) - 1, scale)
 }
 

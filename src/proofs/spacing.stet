@@ -11,6 +11,7 @@ pub proof fn significand_gives_value<T: Ranked>(rank: Rank, scale: Scale) {
 
   claim value_of<T>(rank) == significand_of<T>(rank, scale) * power(2, scale)
 
+  // The float is subnormal, or has the exponent of this scale, or is the first with the next one.
   if significand < 1 << T.fraction_bits {
     prove magnitude_of<T>(rank.abs()) == significand
   } else if significand < 2 << T.fraction_bits {
@@ -21,8 +22,6 @@ pub proof fn significand_gives_value<T: Ranked>(rank: Rank, scale: Scale) {
     prove rank.abs() % (1 << T.fraction_bits) == 0
     prove power(2, scale + 1) == 2 * power(2, scale)
   }
-
-  prove magnitude_of<T>(rank.abs()) == significand * power(2, scale)
 }
 
 // `floor_steps` does divide the float's value, and round down.
@@ -37,7 +36,6 @@ pub proof fn floor_steps_divides<T: Ranked>(rank: Rank, scale: Scale) {
   significand_gives_value<T>(rank, own_scale)
   shift_divides(significand, scale - own_scale)
   exponents_add(2, own_scale, scale - own_scale)
-  scale_bounds(significand, steps, power(2, scale - own_scale), power(2, own_scale))
 }
 
 proof fn shift_divides(n: Int, shift: Int) {
@@ -47,11 +45,4 @@ proof fn shift_divides(n: Int, shift: Int) {
   claim quotient * power(2, shift) <= n < (quotient + 1) * power(2, shift)
 
   power_of_two_is_shift(min(shift, 63))
-  power_of_two_is_monotonic(min(shift, 63), shift)
-}
-
-proof fn scale_bounds(n: Int, quotient: Int, divisor: Int, factor: Int) {
-  require quotient * divisor <= n < (quotient + 1) * divisor, factor > 0
-
-  claim quotient * (factor * divisor) <= n * factor < (quotient + 1) * (factor * divisor)
 }
