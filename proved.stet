@@ -266,6 +266,8 @@ fn grid_chance<T: Ranked + Number>(interval: Interval<T>, x: T) -> Probability {
 }
 
 fn for_format<T: Ranked + Number>(low: End<T>, high: End<T>, x: T, mode: Mode, edit bits: Bits) {
+  claim never panics
+
   _ = interval_is_right(low, high, x)
   _ = by_shorthand(low, high)
   _ = count_is_right(low, high)
