@@ -19,13 +19,14 @@
 3. The probability that's reported for a result is exactly the chance of drawing it.
 4. An interval with no permitted float is refused, and one that has a permitted float isn't.
 5. A count of floats is exact, and 0 and -0 count as one.
-6. If my bits run out, I'm told so. I never get a guess.
+6. If my bits run out, I'm told so. I never get a guess, however many bits were rejected first.
 
 ## Other rules
 - An interval whose low end is above its high one is refused as empty. Its ends aren't swapped.
 - An interval of one float always draws it, in every mode that accepts the interval, and uses no bits.
   Its grid has no step.
 - The probability of a NaN, or of anything else that the interval doesn't permit, is 0.
+- A chance that's midway between two F64s has the even one as its `nearest_float`.
 - Bits are read from the highest of each word or byte down. `draw` drops what's left of its last word,
   and `draw_from` keeps it for the next draw.
 - `Format` is public so that callers can write code for both F64 and F32. Other formats aren't supported.
