@@ -4,7 +4,7 @@ import /tests/exact { units }
 test "a chance is in lowest terms" {
   chance = ratio(Nat.from_u64(6), Nat.from_u64(16))
   expect "{chance}" == "3/8" and chance.nearest_float() == 0.375
-  expect ratio(Nat.zero(), Nat.from_u64(7)) == impossible()
+  expect ratio(Nat.zero(), Nat.from_u64(7)) == impossible() and "{impossible()}" == "0/1"
   expect ratio(Nat.from_u64(5), Nat.from_u64(15)) == one_in(3)
 }
 

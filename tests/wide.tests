@@ -12,22 +12,39 @@ fn binary(n: Integer, width: Int) -> Text {
   if width == 0 { "" } else { n.to_radix(2).pad_start(width, '0') }
 }
 
+// How many bits choose one of `count` alternatives.
+fn choice_width(count: Integer) -> Int {
+  needed = count.sub_int(1).magnitude.bit_length()
+  if count.magnitude.count_ones() == 1 { needed } else { min(needed + 4, 64) }
+}
+
 // The first bits that choose the alternative with `index` others below it.
 fn path_to_choice(index: Integer, count: Integer) -> Text {
-  needed = count.sub_int(1).magnitude.bit_length()
-  width = if count.magnitude.count_ones() == 1 { needed } else { min(needed + 4, 64) }
+  width = choice_width(count)
   binary(ceiling_div(index.shl(width), count), width)
+}
+
+// Bits that choose nothing: those just after the lowest alternative's share. A power of two leaves
+// no pattern over, so its path is empty.
+fn path_to_left_over(count: Integer) -> Text {
+  if count.magnitude.count_ones() == 1 { return "" }
+  width = choice_width(count)
+  binary(floor_div(Integer.from_int(1).shl(width), count), width)
 }
 
 fn cell_size_of(low: F64, high: F64, next: fn(F64, F64) -> F64) -> Integer {
   units(max(next(low, high) - low, high - next(high, low)))
 }
 
+fn cell_count(low: F64, high: F64, cell_size: Integer) -> Integer {
+  ceiling_div(units(high), cell_size).sub(floor_div(units(low), cell_size))
+}
+
 // The bits that put the real number in the gap above `x`. `next` steps a float toward another.
 fn path_to_gap(low: F64, high: F64, x: F64, next: fn(F64, F64) -> F64) -> Text {
   cell_size = cell_size_of(low, high, next)
   first_cell = floor_div(units(low), cell_size)
-  count = ceiling_div(units(high), cell_size).sub(first_cell)
+  count = cell_count(low, high, cell_size)
   to_cell = path_to_choice(floor_div(units(x), cell_size).sub(first_cell), count)
 
   above = next(x, F64.infinity())
@@ -102,8 +119,11 @@ fn expect_open_ends<T: Format + Number>(floats: [T], next: fn(F64, F64) -> F64) 
   expect_draw(interval.weighted(:up), lowest, first)
   expect_draw(interval.weighted(:up), highest + inner, next(x, high))
 
-  // Only an end that's not at the edge of a cell has real numbers past it that can be chosen.
   cell_size = cell_size_of(low, high, next)
+  left_over = path_to_left_over(cell_count(low, high, cell_size))
+  expect_draw(interval.weighted(), left_over + inner + "0", x)
+
+  // Only an end that's not at the edge of a cell has real numbers past it that can be chosen.
   for (end, outside) in [(low, next(low, -F64.infinity())), (high, high)] {
     if floor_div(units(end), cell_size) == ceiling_div(units(end), cell_size) { continue }
     path = path_to_gap(low, high, outside, next) + inner
@@ -114,14 +134,22 @@ fn expect_open_ends<T: Format + Number>(floats: [T], next: fn(F64, F64) -> F64) 
   }
 }
 
+// A left-over pattern draws nothing, so the same bits draw `result` with or without one before
+// them.
+fn expect_choice<T: Format + Number>(sampler: Sampler<T>, index: Integer, result: F64) {
+  count = Integer.from_i128(sampler.count())
+  path = path_to_choice(index, count)
+  expect_path(sampler, path, result)
+  expect_path(sampler, path_to_left_over(count) + path, result)
+}
+
 // With equal chances and on a grid, the nth alternative is the nth float that can be drawn.
 fn expect_in_order<T: Format + Number>(floats: [T]) {
   [low, x, high] = floats.sorted_by(x => F64(x)) else panic("there are three")
   if low == high { return }
   interval = Interval.closed(low, high)
   index = Integer.from_i128(Interval.closed(low, x).count() - 1)
-  path = path_to_choice(index, Integer.from_i128(interval.count()))
-  expect_path(interval.equally_likely(), path, F64(x))
+  expect_choice(interval.equally_likely(), index, F64(x))
 
   grid = interval.grid()
   step = F64(grid.step() else panic("two floats make two points"))
@@ -129,7 +157,7 @@ fn expect_in_order<T: Format + Number>(floats: [T]) {
   steps = floor_div(units(F64(x)), units(step))
   if steps.compare(first_point) < 0 { return }
   point = F64(steps.to_int() else panic("it has at most 54 digits")) * step
-  expect_path(grid, path_to_choice(steps.sub(first_point), Integer.from_i128(grid.count())), point)
+  expect_choice(grid, steps.sub(first_point), point)
 }
 
 test "in any interval, no float gets the bits of another, or of an excluded end" (seed: u64) {
@@ -152,4 +180,30 @@ test "nor does any among the landmarks" {
   floats = [each(-end, 0.0), each(landmarks), end]
   expect_open_ends(floats, next_f64)
   expect_in_order(floats)
+}
+
+// Three floats, with from 2^digits to twice as many gaps between the lowest and the highest.
+fn floats_apart<T: Format>(digits: Int, edit rng: random.Rng) -> List<T> {
+  limit = T.infinite_rank - 1
+  distance = (1 << digits) + rng.below(1 << digits)
+  low = rng.below(limit - distance + 1) - rng.below(limit)
+  [0, rng.below(distance), distance].map(offset => T.from_rank(low + offset))
+}
+
+// Floats that are picked at random are nearly always many exponents apart.
+test "the bits lead to the right float in intervals of every length" (seed: u64) {
+  var rng = random.new(seed)
+  for digits in 0..62 {
+    f64s = floats_apart<F64>(digits, edit rng)
+    expect_gap(f64s, next_f64)
+    expect_open_ends(f64s, next_f64)
+    expect_in_order(f64s)
+  }
+
+  for digits in 0..30 {
+    f32s = floats_apart<F32>(digits, edit rng)
+    expect_gap(f32s, next_f32)
+    expect_open_ends(f32s, next_f32)
+    expect_in_order(f32s)
+  }
 }
