@@ -263,9 +263,28 @@ inline fn Sampler.attempt<T: Ranked, E>(self, read_bits: fn(Width) -> u64 fails 
     fails E {
   claim if succeeds and result is some(rank) { @interval.span.has(rank) and @reaches(rank) }
 
+  // It makes one fair choice, and goes by it.
+  claim if succeeds { Choice.attempt.calls.size == 1 and Choice.attempt returned _ }
+  claim if succeeds {
+    every Choice.attempt(choice, _) returned chosen { @goes_by(choice, chosen, result) }
+  }
+
   match @mode {
     :weighted(plan) => plan.attempt(read_bits)
     :equal(choice) => @interval.span.rank_at(try choice.attempt(read_bits))
     :grid(plan) => plan.attempt(read_bits)
+  }
+}
+
+// A choice that's rejected draws nothing. With equal chances or on a grid, there's an alternative
+// for each float that can be drawn, and each draws its own. So those floats are all equally likely.
+spec fn Sampler.goes_by(self, choice: Choice, chosen: u64?, outcome: Rank?) -> Bool {
+  index = chosen else return outcome is none
+  match @mode {
+    :weighted(_) => true
+    :equal(_) =>
+      choice.count == @count() and outcome is some(rank) and rank == @interval.span.first + index
+    :grid(plan) =>
+      choice.count == @count() and outcome is some(rank) and plan.is_point_at(index, rank)
   }
 }

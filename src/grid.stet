@@ -57,6 +57,13 @@ inline fn rank_of_steps<T: Ranked>(steps: Int, scale: Scale) -> Rank {
 
 pub spec fn Grid.step_value(self) -> Int { power(2, @scale) }
 
+// Whether this is the rank of the point that has `index` others below it.
+pub spec fn Grid.is_point_at(self, index: Int, rank: Int) -> Bool {
+  opaque
+
+  value_of<T>(rank) == (@first_point + index) * @step_value()
+}
+
 pub spec fn Grid.is_point(self, rank: Int) -> Bool {
   opaque
 

@@ -25,6 +25,20 @@ pub proof fn choices_are_equally_likely(choice: Choice, index: u64, pattern: u64
   accepted_run(patterns, choice.count, index, pattern)
 }
 
+// An attempt reads one whole pattern, and picks by it alone. So it's as fair as `pick` is.
+pub fn attempt_picks_by_one_pattern(choice: Choice, pattern: u64) -> Bool {
+  claim result
+
+  var reads = 0, width_read = 0
+  index = choice.attempt(width => {
+    reads += 1
+    width_read = width
+    pattern
+  })
+
+  reads == 1 and width_read == choice.width and index == choice.pick(pattern)
+}
+
 proof fn scaled_division(n: Int, divisor: Int, scale: Int) {
   require n >= 0, divisor > 0, scale > 0
 
