@@ -1,5 +1,6 @@
 // The package's promises, in terms of the floats' own comparisons and exact values. Each is a
 // function that makes the calls that a user would. Nothing imports this file.
+import big { exponents_add, power, power_of_two_is_shift }
 import ./everyfloat { Bits, End, Interval, Probability, Refusal, Rounding, Sampler }
 import ./src/grid { multiples_between }
 import ./src/ranks { Ranked }
@@ -224,6 +225,17 @@ fn equal_chance<T: Ranked + Number>(interval: Interval<T>, x: T) -> Probability 
 }
 
 spec fn worth<T: Ranked + Number>(x: T) -> Int { value_of<T>(rank_of(x)) }
+
+// `value_of` takes the number of a format's digits from the code. With any other number, 1 would be
+// worth something else, and so would every length in these claims.
+pub proof fn one_is_worth_one() {
+  claim worth(F64(1.0)) == power(2, 1074) and worth(F32(1.0)) == power(2, 149)
+
+  exponents_add(2, 52, 1022)
+  exponents_add(2, 23, 126)
+  power_of_two_is_shift(52)
+  power_of_two_is_shift(23)
+}
 
 // A grid's step is the widest gap between two neighboring permitted floats.
 fn grid_step<T: Ranked + Number>(interval: Interval<T>, x: T) -> T? {

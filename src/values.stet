@@ -1,5 +1,6 @@
-// What each float is worth, as IEEE 754 defines it. This is only for claims, and it shares nothing
-// with the code that they're about. Values are in units of the smallest positive float.
+// What each float is worth, as IEEE 754 defines it. This is only for claims. It shares just
+// `fraction_bits` with the code that they're about, and proved.stet checks that. Values are in
+// units of the smallest positive float.
 import big { power }
 import ./ranks { Ranked }
 
