@@ -107,9 +107,12 @@ pub port Generator {
   next() -> u64 fails Unplugged
 }
 
+spec fn is_negative_zero<T: Ranked + Number>(x: T) -> Bool { F64(x).bits() == 1 << 63 }
+
 fn draw_is_permitted<T: Ranked + Number>(low: End<T>, high: End<T>, mode: Mode) -> T {
   claim never panics
   claim if succeeds { permits(low, high, result) }
+  claim if succeeds { not is_negative_zero(result) }
 
   // A generator that fails is never made up for.
   claim if succeeds { Generator.next never failed }
@@ -125,6 +128,7 @@ fn draw_from_is_permitted<T: Ranked + Number>(
 ) -> T {
   claim never panics
   claim if succeeds { permits(low, high, result) }
+  claim if succeeds { not is_negative_zero(result) }
 
   sampler_for(low, high, mode).draw_from(edit bits)
 }
