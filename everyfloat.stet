@@ -11,7 +11,8 @@ import ./src/supply
 import ./src/weighted { Weighted }
 import ./src/words { Width, WordReader }
 
-// F64 or F32. Write `T: everyfloat.Format` in a function that works on both.
+// F64 or F32. Write `T: everyfloat.Format` in a function that works on both. Its members are for
+// the package's own use.
 pub trait Format = Ranked
 
 pub type Bits = supply.Bits
@@ -143,7 +144,8 @@ pub type Sampler<T: Ranked> { pub readonly interval: Interval<T>, mode: Mode<T> 
 type Mode<T: Ranked> = weighted(Weighted<T>) | equal(Choice) | grid(Grid<T>)
 
 // Draws a float, with bits from a generator that returns 64 random bits at each call. Most draws
-// call it once, and the bits that are left over are dropped. If it fails, so does the draw.
+// call it once, and the bits that are left over are dropped. If it fails, so does the draw, and
+// drawing again favors the results that need fewer words. `draw_from` can carry on without that.
 pub fn Sampler.draw<T: Ranked, E>(self, next_word: fn() -> u64 fails E) -> T fails E {
   claim if succeeds { @interval.has(result) and @may_draw(result) }
   claim if succeeds { was_accepted(result) }
@@ -154,7 +156,8 @@ pub fn Sampler.draw<T: Ranked, E>(self, next_word: fn() -> u64 fails E) -> T fai
 
 // Draws a float from a limited supply of bits, and uses up only those that it reads. If there are
 // too few, it uses none. So after `bits.add(more)`, the next call finishes the same draw. Starting
-// afresh would have favored the results that need fewer bits.
+// afresh would have favored the results that need fewer bits, and giving those bits to another
+// sampler would skew its draw.
 pub fn Sampler.draw_from(self, edit bits: Bits) -> T fails OutOfBits {
   claim if succeeds { @interval.has(result) and @may_draw(result) }
   claim if succeeds { was_accepted(result) }

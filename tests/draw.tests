@@ -30,6 +30,26 @@ test "a generator's failure is the draw's" {
   expect Interval.closed(0.0, 1.0).equally_likely().draw(unplugged) fails Unplugged {}
 }
 
+fn next_of(edit words: List<u64>) -> u64 {
+  if words.is_empty() { fail Unplugged {} }
+  words.remove(0)
+}
+
+test "after a failure, a generator's draw starts afresh, and a supply's carries on" {
+  // The first word has so many leading zeros that the draw needs a second.
+  sampler = Interval.closed_open(0.0, 1.0).weighted(:down)
+  (first, second) = (u64(1), u64(1) << 63)
+  var words: List<u64> = [first]
+  expect sampler.draw(() => next_of(edit words)) fails Unplugged {}
+  words.push(second)
+  expect sampler.draw(() => next_of(edit words)) == 0.5
+
+  var bits = Bits.new(first.be_bytes())
+  expect sampler.draw_from(edit bits) fails OutOfBits {}
+  bits.add(second.be_bytes())
+  expect sampler.draw_from(edit bits) == F64(1.5).ldexp(-64)
+}
+
 test "an interval of one float needs no bits" {
   expect Interval.closed(3.5, 3.5).equally_likely().draw(unplugged) == 3.5
 }
