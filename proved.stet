@@ -234,11 +234,6 @@ spec fn worth<T: Ranked + Number>(x: T) -> Int { value_of<T>(rank_of(x)) }
 // worth something else, and so would every length in these claims.
 pub proof fn one_is_worth_one() {
   claim worth(F64(1.0)) == power(2, 1074) and worth(F32(1.0)) == power(2, 149)
-
-  exponents_add(2, 52, 1022)
-  exponents_add(2, 23, 126)
-  power_of_two_is_shift(52)
-  power_of_two_is_shift(23)
 }
 
 // A grid's step is the widest gap between two neighboring permitted floats.
