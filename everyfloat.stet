@@ -235,6 +235,17 @@ pub fn Sampler.count(self) -> u64 {
   }
 }
 
+// The float at this position among those that can be drawn, counting from 0 in increasing order.
+// It's none from `count()` upward.
+pub fn Sampler.at(self, position: u64) -> T? {
+  if position >= @count() { return none }
+  T.from_rank(match @mode {
+    :weighted(plan) => plan.rank_at(position)
+    :equal(_) => @interval.span.rank_at(position)
+    :grid(plan) => plan.rank_at(position)
+  })
+}
+
 // The distance between a grid's points. It's none for the other modes, and for a single point.
 pub fn Sampler.step(self) -> T? {
   claim if @mode is :grid(plan) {

@@ -171,6 +171,11 @@ fn expect_model<T: Ranked>(points: [Point], way: Way) {
     (expected, drawn) = (model(example, way), outcomes(sampler))
     expect Set.of(drawn.keys()) == Set.of(expected.keys())
     expect sampler.count() == u64(expected.size)
+    for position, rank in expected.keys().sorted() {
+      expect sampler.at(u64(position)) is some(x) and x.rank() == rank
+    }
+
+    expect sampler.at(sampler.count()) is none
     for point in example.points {
       expect share_of(drawn, point.rank) == share_of(expected, point.rank)
       expect sampler.probability(T.from_rank(point.rank)) == share_of(expected, point.rank)

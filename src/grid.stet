@@ -42,7 +42,16 @@ pub inline fn Grid.attempt<T: Ranked, E>(self, read_bits: fn(Width) -> u64 fails
   claim if succeeds and result is some(rank) { @span.has(rank) }
   claim if succeeds and result is some(rank) { @is_point(rank) }
 
-  steps = @first_point + Int(try @points.attempt(read_bits))
+  @rank_at(try @points.attempt(read_bits))
+}
+
+// The rank of the point that has `index` others below it.
+pub inline fn Grid.rank_at(self, index: u64) -> Rank {
+  require index < @points.count
+
+  claim @span.has(result) and @is_point(result)
+
+  steps = @first_point + Int(index)
   proof steps_stay_below<T>(steps, @span.last, @scale)
   proof steps_stay_below<T>(-steps, -@span.first, @scale)
   proof steps_give_value<T>(steps, @scale)

@@ -109,6 +109,14 @@ pub fn Weighted.count(self) -> u64 {
   @span.count() - u64(has_unreachable_end)
 }
 
+// The rank of the float that has `index` others below it, among those that something rounds to.
+pub fn Weighted.rank_at(self, index: u64) -> Rank {
+  require index < @count()
+
+  skips_low_end = @rounding == :up and @span.has(@span.low)
+  @span.rank_at(index + u64(skips_low_end))
+}
+
 // The length of the reals that round to this float, out of those that round to any permitted one.
 pub fn Weighted.probability(self, rank: Rank) -> Probability {
   require @span.has(rank)

@@ -138,6 +138,10 @@ fn expect_open_ends<T: Format + Number>(floats: [T], next: fn(F64, F64) -> F64) 
 // them.
 fn expect_choice<T: Format + Number>(sampler: Sampler<T>, index: Integer, result: F64) {
   count = Integer.from_i128(sampler.count())
+  expect index.magnitude.to_u64() is some(position)
+    and sampler.at(position) is some(x)
+    and F64(x) == result
+
   path = path_to_choice(index, count)
   expect_path(sampler, path, result)
   expect_path(sampler, path_to_left_over(count) + path, result)
