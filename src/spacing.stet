@@ -59,12 +59,13 @@ pub inline fn missing_digits<T: Ranked>(steps: Int, scale: Scale) -> Int {
   min(max(T.fraction_bits + 1 - u64(steps).bit_width(), 0), scale)
 }
 
+// For infinity, it's the power of two that would follow the greatest float.
 pub fn exact_value<T: Ranked>(rank: Rank) -> Integer {
-  require rank.abs() < T.infinite_rank
+  require rank.abs() <= T.infinite_rank
 
   claim result.value() == value_of<T>(rank)
 
-  scale = scale_above<T>(rank.abs())
+  scale = scale_above<T>(min(rank.abs(), T.infinite_rank - 1))
 
   // Without this step, the proof takes some 20 seconds.
   proof significand_gives_value<T>(rank, scale)
