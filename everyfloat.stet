@@ -4,8 +4,11 @@ pub module
 
 import ./src/choice { Choice }
 import ./src/grid { Grid }
+import ./src/marked_grid { MarkedGrid }
+import ./src/marks { Marks }
 import ./src/probability { impossible, one_in }
 import ./src/ranks { Rank, Ranked }
+import ./src/spacing { widest_scale }
 import ./src/span { Span }
 import ./src/supply
 import ./src/weighted { Weighted }
@@ -39,6 +42,20 @@ pub data Unbounded {}
 Unbounded is Shown {
   fn text(self) -> Text {
     "draws can't be spread evenly over an interval with an infinite end"
+  }
+}
+
+// Why a grid with a spacing of your own is refused. It's the first of these that applies.
+pub type GridRefusal = unbounded | zero | too_fine | no_point
+
+GridRefusal is Shown {
+  fn text(self) -> Text {
+    match self {
+      :unbounded => "no grid spans an interval with an infinite end"
+      :zero => "a grid's step or number of parts can't be given with a 0"
+      :too_fine => "the grid's spacing is less than the widest gap between the interval's floats"
+      :no_point => "the grid has no point in the interval"
+    }
   }
 }
 
@@ -133,15 +150,37 @@ pub fn Interval.grid(self) -> Sampler<T> fails Unbounded {
   Sampler { interval: self, mode: :grid(Grid.new(@span)) }
 }
 
+// Makes a grid from the whole multiples of numerator / denominator. Each is rounded once to the
+// nearest float, and the results that the interval permits are the points, all equally likely. So
+// by step 1/10, [0.1, 0.3] has 0.1, 0.2 and 0.3.
+pub fn Interval.grid_by_step(self, numerator: u64, denominator: u64) -> Sampler<T>
+    fails GridRefusal {
+  @grid_of(Marks { numerator, divisor: denominator })
+}
+
+fn Interval.grid_of(self, marks: Marks<T>) -> Sampler<T> fails GridRefusal {
+  if not @span.is_bounded() { fail :unbounded }
+  if marks.has_zero() { fail :zero }
+  if @span.first == @span.last {
+    if not marks.hit(@span.first) { fail :no_point }
+    return @equally_likely()
+  }
+
+  if marks.is_finer_than(widest_scale<T>(@span.first, @span.last)) { fail :too_fine }
+  plan = MarkedGrid.new(@span, marks) else fail :no_point
+  Sampler { interval: self, mode: :marked(plan) }
+}
+
 // A way to draw from an interval. It never changes, so make it once and draw from it many times.
 pub type Sampler<T: Ranked> { pub readonly interval: Interval<T>, mode: Mode<T> }
   claim match @mode {
     :weighted(plan) => plan.span == @interval.span
     :equal(choice) => choice.count == @interval.span.count()
     :grid(plan) => plan.span == @interval.span
+    :marked(plan) => plan.span == @interval.span
   }
 
-type Mode<T: Ranked> = weighted(Weighted<T>) | equal(Choice) | grid(Grid<T>)
+type Mode<T: Ranked> = weighted(Weighted<T>) | equal(Choice) | grid(Grid<T>) | marked(MarkedGrid<T>)
 
 // Draws a float, with bits from a generator that returns 64 random bits at each call. Most draws
 // call it once, and the bits that are left over are dropped. If it fails, so does the draw, and
@@ -202,6 +241,7 @@ spec fn Sampler.reaches(self, rank: Int) -> Bool {
     :weighted(plan) => plan.is_reachable(rank)
     :equal(_) => true
     :grid(plan) => plan.is_point(rank)
+    :marked(plan) => plan.has(rank)
   }
 }
 
@@ -221,6 +261,7 @@ pub fn Sampler.probability(self, x: T) -> Probability {
     :weighted(plan) => plan.probability(rank)
     :equal(choice) => one_in(choice.count)
     :grid(plan) => if plan.has(rank) { one_in(plan.count()) } else { impossible() }
+    :marked(plan) => if plan.has(rank) { one_in(plan.count()) } else { impossible() }
   }
 }
 
@@ -232,6 +273,7 @@ pub fn Sampler.count(self) -> u64 {
     :weighted(plan) => plan.count()
     :equal(choice) => choice.count
     :grid(plan) => plan.count()
+    :marked(plan) => plan.count()
   }
 }
 
@@ -243,19 +285,28 @@ pub fn Sampler.at(self, position: u64) -> T? {
     :weighted(plan) => plan.rank_at(position)
     :equal(_) => @interval.span.rank_at(position)
     :grid(plan) => plan.rank_at(position)
+    :marked(plan) => plan.rank_at(position)
   })
 }
 
-// The distance between a grid's points. It's none for the other modes, and for a single point.
+// The float that's nearest to a grid's exact spacing. It's none for the other modes, for a single
+// point, and if it would be infinite.
 pub fn Sampler.step(self) -> T? {
-  claim if @mode is :grid(plan) {
-    result is some(step) and step.rank() == plan.step()
-  } else {
-    result is none
+  claim match @mode {
+    :weighted(_) | :equal(_) => result is none
+    :grid(plan) => result is some(step) and step.rank() == plan.step()
+    :marked(plan) => if result is some(step) {
+      step.rank() is some(rank) and plan.step() == rank
+    } else {
+      plan.step() is none
+    }
   }
 
-  :grid(plan) = @mode else return none
-  T.from_rank(plan.step())
+  match @mode {
+    :weighted(_) | :equal(_) => none
+    :grid(plan) => T.from_rank(plan.step())
+    :marked(plan) => T.from_rank(try plan.step())
+  }
 }
 
 inline fn Sampler.draw_bits<T: Ranked, E>(self, read_bits: fn(Width) -> u64 fails E) -> T fails E {
@@ -287,6 +338,7 @@ inline fn Sampler.attempt<T: Ranked, E>(self, read_bits: fn(Width) -> u64 fails 
     :weighted(plan) => plan.attempt(read_bits)
     :equal(choice) => @interval.span.rank_at(try choice.attempt(read_bits))
     :grid(plan) => plan.attempt(read_bits)
+    :marked(plan) => plan.attempt(read_bits)
   }
 }
 
@@ -300,5 +352,7 @@ spec fn Sampler.goes_by(self, choice: Choice, chosen: u64?, outcome: Rank?) -> B
       choice.count == @count() and outcome is some(rank) and rank == @interval.span.first + index
     :grid(plan) =>
       choice.count == @count() and outcome is some(rank) and plan.is_point_at(index, rank)
+    :marked(plan) =>
+      choice.count == @count() and outcome is some(rank) and rank == plan.rank_at(index)
   }
 }

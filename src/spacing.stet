@@ -10,6 +10,11 @@ import ./values { magnitude_of, value_of }
 // The limit is the scale of the gaps between the largest F64s.
 pub type Scale = Int where 0 <= it <= 2045
 
+// The float 1 is 2^scale for this scale, since its exponent is the middle one.
+pub fn scale_of_one<T: Ranked>() -> Scale {
+  (T.infinite_rank >> (T.fraction_bits + 1)) - 1 + T.fraction_bits
+}
+
 // The scale of the gap above the float with this rank, which isn't negative.
 fn scale_above<T: Ranked>(magnitude: Rank) -> Scale {
   require 0 <= magnitude < T.infinite_rank
