@@ -5,7 +5,7 @@ pub module
 import ./src/choice { Choice }
 import ./src/grid { Grid }
 import ./src/marked_grid { MarkedGrid }
-import ./src/marks { Marks }
+import ./src/marks { Layout, Marks }
 import ./src/probability { impossible, one_in }
 import ./src/ranks { Rank, Ranked }
 import ./src/spacing { widest_scale }
@@ -155,19 +155,24 @@ pub fn Interval.grid(self) -> Sampler<T> fails Unbounded {
 // by step 1/10, [0.1, 0.3] has 0.1, 0.2 and 0.3.
 pub fn Interval.grid_by_step(self, numerator: u64, denominator: u64) -> Sampler<T>
     fails GridRefusal {
-  @grid_of(Marks { numerator, divisor: denominator })
+  @grid_of(:step(numerator, denominator))
 }
 
-fn Interval.grid_of(self, marks: Marks<T>) -> Sampler<T> fails GridRefusal {
+// The same, from the n + 1 real numbers that cut the interval into n equal parts. They run from its
+// low end to its high one, whether or not those are included.
+pub fn Interval.grid_by_parts(self, n: u64) -> Sampler<T> fails GridRefusal { @grid_of(:parts(n)) }
+
+fn Interval.grid_of(self, layout: Layout) -> Sampler<T> fails GridRefusal {
   if not @span.is_bounded() { fail :unbounded }
-  if marks.has_zero() { fail :zero }
+  if layout.has_zero() { fail :zero }
+  marks = Marks { span: @span, layout }
   if @span.first == @span.last {
     if not marks.hit(@span.first) { fail :no_point }
     return @equally_likely()
   }
 
   if marks.is_finer_than(widest_scale<T>(@span.first, @span.last)) { fail :too_fine }
-  plan = MarkedGrid.new(@span, marks) else fail :no_point
+  plan = MarkedGrid.new(marks) else fail :no_point
   Sampler { interval: self, mode: :marked(plan) }
 }
 
@@ -177,7 +182,7 @@ pub type Sampler<T: Ranked> { pub readonly interval: Interval<T>, mode: Mode<T> 
     :weighted(plan) => plan.span == @interval.span
     :equal(choice) => choice.count == @interval.span.count()
     :grid(plan) => plan.span == @interval.span
-    :marked(plan) => plan.span == @interval.span
+    :marked(plan) => plan.marks.span == @interval.span
   }
 
 type Mode<T: Ranked> = weighted(Weighted<T>) | equal(Choice) | grid(Grid<T>) | marked(MarkedGrid<T>)

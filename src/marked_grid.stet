@@ -9,22 +9,19 @@ import ./ranks { Rank, Ranked }
 import ./span { Span }
 import ./words { Width }
 
-pub type MarkedGrid<T: Ranked> {
-  pub readonly span: Span<T>,
-  marks: Marks<T>,
-  first_mark: Int,
-  points: Choice,
-}
+pub type MarkedGrid<T: Ranked> { pub readonly marks: Marks<T>, first_mark: Int, points: Choice }
 
 // Returns none if there's no point. The marks mustn't be finer than the widest gap.
-pub fn MarkedGrid.new(span: Span<T>, marks: Marks<T>) -> MarkedGrid<T>? {
-  require span.first < span.last
+pub fn MarkedGrid.new(marks: Marks<T>) -> MarkedGrid<T>? {
+  require marks.span.first < marks.span.last
+
+  Span { first, last, .. } = marks.span
 
   // Of the marks that round to the first float or to the last, only the innermost is kept.
-  start = max(first_reaching(marks, span.first), first_reaching(marks, span.first + 1) - 1)
-  end = min(first_reaching(marks, span.last + 1), first_reaching(marks, span.last) + 1)
+  start = max(first_reaching(marks, first), first_reaching(marks, first + 1) - 1)
+  end = min(first_reaching(marks, last + 1), first_reaching(marks, last) + 1)
   if start >= end { return none }
-  MarkedGrid { span, marks, first_mark: start, points: Choice.new(u64(end - start)) }
+  MarkedGrid { marks, first_mark: start, points: Choice.new(u64(end - start)) }
 }
 
 fn first_reaching<T: Ranked>(marks: Marks<T>, rank: Rank) -> Int {

@@ -4,19 +4,47 @@
 import big { Integer, Nat }
 import ./nearest { nearest_rank, threshold }
 import ./ranks { Rank, Ranked }
-import ./spacing { Scale, scale_of_one }
+import ./spacing { Scale, exact_value, scale_of_one }
+import ./span { Span }
 
-pub data Marks<T: Ranked> { numerator: u64, divisor: u64 }
+// A step is a numerator and a denominator.
+pub type Layout = step(u64, u64) | parts(u64)
 
-pub fn Marks.has_zero(self) -> Bool { @numerator == 0 or @divisor == 0 }
+pub fn Layout.has_zero(self) -> Bool {
+  match self {
+    :step(numerator, denominator) => numerator == 0 or denominator == 0
+    :parts(n) => n == 0
+  }
+}
 
-fn Marks.stride(self) -> Nat { Nat.from_u64(@numerator).shl(scale_of_one<T>()) }
+// By parts, k isn't limited to 0..=n here. A mark beyond an end either rounds to that end, as the
+// end's own mark does, or out of the interval. So it adds no point.
+pub data Marks<T: Ranked> { span: Span<T>, layout: Layout }
+  where span.is_bounded() and not layout.has_zero()
 
-fn Marks.denominator(self) -> Nat { Nat.from_u64(@divisor) }
+fn Marks.origin(self) -> Integer {
+  match @layout {
+    :step(_, _) => Integer.from_int(0)
+    :parts(n) => exact_value<T>(@span.low).mul(Integer.from_i128(n))
+  }
+}
+
+fn Marks.stride(self) -> Nat {
+  match @layout {
+    :step(numerator, _) => Nat.from_u64(numerator).shl(scale_of_one<T>())
+    :parts(_) => exact_value<T>(@span.high).sub(exact_value<T>(@span.low)).magnitude
+  }
+}
+
+fn Marks.denominator(self) -> Nat {
+  match @layout {
+    :step(_, n) | :parts(n) => Nat.from_u64(n)
+  }
+}
 
 // The rank of the float that mark k rounds to.
 pub fn Marks.rounded(self, k: Int) -> Rank {
-  nearest_rank<T>(@stride().to_integer().mul_int(k), @denominator())
+  nearest_rank<T>(@origin().add(@stride().to_integer().mul_int(k)), @denominator())
 }
 
 // The rank of the float that's nearest to the spacing.
@@ -31,11 +59,15 @@ pub fn Marks.is_finer_than(self, scale: Scale) -> Bool {
 
 // The least k whose mark rounds to this rank or a higher one.
 pub fn Marks.first_reaching(self, rank: Rank) -> Integer {
-  ceiling_div(threshold<T>(rank, @denominator()), @stride().shl(1))
+  require @span.low < @span.high or @layout is :step(_, _)
+
+  ceiling_div(threshold<T>(rank, @denominator()).sub(@origin().shl(1)), @stride().shl(1))
 }
 
 // Whether any mark rounds to the finite float with this rank.
 pub fn Marks.hit(self, rank: Rank) -> Bool {
+  // The parts of an interval with no length have all their marks in one place.
+  if @span.low == @span.high and @layout is :parts(_) { return rank == @span.low }
   @first_reaching(rank).compare(@first_reaching(rank + 1)) < 0
 }
 

@@ -1,5 +1,5 @@
 // Known grids with a spacing of the caller's own.
-import everyfloat { Bits, Format, GridRefusal, Interval, Sampler }
+import everyfloat { Bits, Format, GridRefusal, Interval, OutOfBits, Sampler }
 
 const infinity = F64.infinity()
 
@@ -77,6 +77,66 @@ test "a step is refused for the first reason that applies" {
   expect Interval.closed_open(0.0, infinity).grid_by_step(each(u64(0), 1), 1) fails :unbounded
   expect Interval.closed(0.0, each(0.0, 1.0)).grid_by_step(0, each(u64(0), 1)) fails :zero
   expect Interval.closed(0.0, each(0.0, 1.0)).grid_by_step(1, 0) fails :zero
+}
+
+test "parts of a range that's too wide to subtract" {
+  most = F64.max_value()
+  quarters = Interval.closed(-most, most).grid_by_parts(4)
+  expect_points(quarters, [-most, -most / 2.0, 0.0, most / 2.0, most])
+  expect quarters.step() == most / 2.0
+
+  whole = Interval.closed(-most, most).grid_by_parts(1)
+  expect_points(whole, [-most, most])
+  expect whole.step() is none
+  expect Interval.open(-most, most).grid_by_parts(1) fails :no_point
+}
+
+test "parts are measured between the ends, included or not" {
+  thirds = Interval.closed_open(1.0, 2.0).grid_by_parts(3)
+  expect_points(thirds, [1.0, 1.3333333333333333, 1.6666666666666667])
+  var bits = Bits.new()
+  expect thirds.draw_from(edit bits) fails OutOfBits {}
+}
+
+test "the marks of parts tie to even too" {
+  grid = Interval<F32>.closed(16777216.0, 16777228.0).grid_by_parts(4)
+  expect_points(grid, [16777216.0, 16777220.0, 16777222.0, 16777224.0, 16777228.0])
+}
+
+// From 0, the third mark would be a tie that goes down.
+test "the least of low ends still breaks a tie" {
+  (epsilon, high) = (F64.epsilon(), 2.0 + 6.0 * F64.epsilon())
+  expect Interval.closed(0.0, high).grid_by_parts(4).at(3) == 1.5 + 4.0 * epsilon
+  expect Interval.closed(5e-324, high).grid_by_parts(4).at(3) == 1.5 + 5.0 * epsilon
+}
+
+test "a negative mark that rounds to zero is +0" {
+  expect_points(Interval.closed(-1e-323, 1.5e-323).grid_by_parts(3), [
+    -1e-323, 0.0, 5e-324, 1.5e-323,
+  ])
+}
+
+test "a grid of 2^53 parts is as practical as any" {
+  grid = Interval.closed_open(0.0, 1.0).grid_by_parts(1 << 53)
+  expect grid.count() == 1 << 53 and grid.at((1 << 53) - 1) == 1.0 - F64.epsilon() / 2.0
+  expect "{grid.probability(0.75)}" == "1/{1 << 53}" and grid.draw(() => 1 << 63) == 0.5
+  expect Interval.closed_open(0.0, 1.0)
+    .grid_by_parts(each(u64((1 << 53) + 1), u64.max_value())) fails :too_fine
+}
+
+test "an interval of one float can have any number of parts" {
+  grid = Interval.closed(0.5, 0.5).grid_by_parts(each(u64(1), 7, u64.max_value()))
+  expect_points(grid, [0.5])
+  expect grid.step() is none and grid.draw(unplugged) == 0.5
+
+  around_one = Interval.open(1.0 - F64.epsilon() / 2.0, 1.0 + F64.epsilon())
+  expect_points(around_one.grid_by_parts(each(u64(2), u64.max_value())), [1.0])
+  expect around_one.grid_by_parts(1) fails :no_point
+}
+
+test "parts are refused for the first reason that applies" {
+  expect Interval.closed_open(0.0, infinity).grid_by_parts(0) fails :unbounded
+  expect Interval.closed(0.0, each(0.0, 1.0)).grid_by_parts(0) fails :zero
 }
 
 test "each refusal has a plain message" {
