@@ -198,3 +198,123 @@ test "draws and probabilities match the model, in short intervals of the real fo
   expect_model<F64>(points_around(sign * f64_centers[i]), way)
   expect_model<F32>(points_around(F32(sign) * f32_centers[i]), way)
 }
+
+// The rank that numerator / denominator rounds to, by trying each of a tiny format's floats.
+fn round_among(floats: [Point], numerator: Int, denominator: Int) -> Int {
+  nearest = floats.min_by(x => ((x.value * denominator - numerator).abs(), x.rank.abs() % 2))
+  (nearest else panic("a format has floats")).rank
+}
+
+// IEEE 754 rounds as if infinity were the next power of two.
+fn with_infinities(points: List<Point>) -> List<Point> {
+  (before, last) = (points[points.size - 2], points[points.size - 1])
+  (rank, value) = (last.rank + 1, 2 * last.value - before.value)
+  points + [Point { rank, value }, Point { rank: -rank, value: -value }]
+}
+
+// In both tiny formats, 1 is this many units.
+const tiny_one = 8
+
+data MarkedModel { ranks: List<Int>, step: Int }
+
+// Rounds every mark that's anywhere near the interval, one at a time.
+fn marked_model(example: Example, layout: Layout, floats: [Point]) -> MarkedModel
+    fails GridRefusal {
+  (low, high) = (example.points[0].value, example.points[example.points.size - 1].value)
+  (origin, stride, denominator) = match layout {
+    :step(p, q) => (0, Int(p) * tiny_one, Int(q))
+    :parts(n) => (low * Int(n), high - low, Int(n))
+  }
+
+  permitted = example.permitted()
+  if permitted.size > 1 and stride < widest_gap(permitted) * denominator { fail :too_fine }
+
+  (first_k, last_k) = match layout {
+    :step(_, _) =>
+      ((low - low.abs() - 1) * denominator / stride, (high + high.abs() + 1) * denominator / stride)
+    :parts(n) => (0, Int(n))
+  }
+
+  var ranks = List<Int>()
+  for k in first_k..=last_k {
+    rank = round_among(floats, origin + k * stride, denominator)
+    if permitted.any(point => point.rank == rank) { ranks.push_unique(rank) }
+  }
+
+  if ranks.is_empty() { fail :no_point }
+  MarkedModel { ranks, step: round_among(floats, stride, denominator) }
+}
+
+fn marked_grid_of<T: Ranked>(interval: Interval<T>, layout: Layout) -> Sampler<T> {
+  match layout {
+    :step(p, q) => interval.grid_by_step(p, q)
+    :parts(n) => interval.grid_by_parts(n)
+  }
+}
+
+fn expect_marked_model<T: Ranked>(layout: Layout) {
+  points = tiny_points<T>()
+  floats = with_infinities(points)
+  for example in examples_among(points) {
+    interval = interval_of<T>(example)
+    MarkedModel { ranks, step } = marked_model(example, layout, floats) catch refusal {
+      expect marked_grid_of(interval, layout) fails refusal
+      continue
+    }
+
+    grid = marked_grid_of(interval, layout)
+    expect grid.count() == u64(ranks.size) and grid.at(grid.count()) is none
+    for position, rank in ranks { expect grid.at(u64(position))?.rank() == rank }
+    if ranks.size == 1 or step == T.infinite_rank {
+      expect grid.step() is none
+    } else {
+      expect grid.step()?.rank() == step
+    }
+
+    (expected, drawn) = (Map.of(ranks, rank => (rank, 1)), outcomes(grid))
+    expect Set.of(drawn.keys()) == Set.of(ranks)
+    for point in example.points {
+      expect share_of(drawn, point.rank) == share_of(expected, point.rank)
+      expect grid.probability(T.from_rank(point.rank)) == share_of(expected, point.rank)
+    }
+  }
+}
+
+// These have each gap of the tiny formats, spacings just above and below them, and some that tie.
+const tiny_steps: List<(u64, u64)> = [
+  (1, 20),
+  (1, 9),
+  (1, 8),
+  (1, 7),
+  (3, 16),
+  (1, 4),
+  (5, 16),
+  (1, 3),
+  (3, 8),
+  (7, 15),
+  (2, 4),
+  (9, 16),
+  (3, 4),
+  (1, 1),
+  (5, 4),
+  (3, 2),
+  (2, 1),
+  (7, 3),
+  (15, 4),
+  (4, 1),
+  (5, 1),
+  (14, 1),
+]
+
+test "grids by step match the model, in every interval of the tiny formats" {
+  (p, q) = each(tiny_steps)
+  expect_marked_model<Wide>(:step(p, q))
+  expect_marked_model<Precise>(:step(p, q))
+}
+
+// From 17 parts up, only an interval of one float isn't too fine.
+test "grids by parts match the model, in every interval of the tiny formats" {
+  n = u64(each(1..=18))
+  expect_marked_model<Wide>(:parts(n))
+  expect_marked_model<Precise>(:parts(n))
+}
