@@ -18,6 +18,11 @@ fn time_draws<T: Format + Number>(name: Str, sampler: Sampler<T>) {
   time(name, draws, () => F64(sampler.draw(() => rng.next())))
 }
 
+fn time_marked(name: Str, sampler: Sampler<F64>) {
+  var rng = random.new(1)
+  time(name, 1_000_000, () => sampler.draw(() => rng.next()))
+}
+
 fn main() {
   var rng = random.new(1)
   time("scaled fraction", draws, () => -3.0 + 10.0 * rng.float())
@@ -36,6 +41,10 @@ fn main() {
   }
 
   time_draws("weighted F32 (-3, 7)", Interval<F32>.open(-3.0, 7.0).weighted())
+
+  time_marked("cents in [0, 1000000]", Interval.closed(0.0, 1e6).grid_by_step(1, 100))
+  time_marked("1000 parts of (-3, 7)", Interval.open(-3.0, 7.0).grid_by_parts(1000))
+  time_marked("2^53 parts of all finite", widest.grid_by_parts(1 << 53))
 
   sampler = widest.weighted()
   var bits = Bits.new(rng.bytes(9 * draws))
