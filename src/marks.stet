@@ -2,7 +2,7 @@
 // (origin + k * stride) / denominator, in units of the smallest positive float. Those three numbers
 // can have over 2,000 digits, so they're worked out when needed, and a sampler stays a plain value.
 import big { Integer, Nat }
-import ./nearest { nearest_rank, threshold }
+import ./nearest { nearest_rank, threshold, times }
 import ./ranks { Rank, Ranked }
 import ./spacing { Scale, exact_value, scale_of_one }
 import ./span { Span }
@@ -25,7 +25,7 @@ pub data Marks<T: Ranked> { span: Span<T>, layout: Layout }
 fn Marks.origin(self) -> Integer {
   match @layout {
     :step(_, _) => Integer.from_int(0)
-    :parts(n) => exact_value<T>(@span.low).mul(Integer.from_i128(n))
+    :parts(n) => times(exact_value<T>(@span.low), n)
   }
 }
 
@@ -36,25 +36,25 @@ fn Marks.stride(self) -> Nat {
   }
 }
 
-fn Marks.denominator(self) -> Nat {
+fn Marks.denominator(self) -> u64 {
   match @layout {
-    :step(_, n) | :parts(n) => Nat.from_u64(n)
+    :step(_, n) | :parts(n) => n
   }
 }
 
 // The rank of the float that mark k rounds to.
 pub fn Marks.rounded(self, k: Int) -> Rank {
-  nearest_rank<T>(@origin().add(@stride().to_integer().mul_int(k)), @denominator())
+  nearest_rank<T>(@origin().add(@stride().to_integer().mul_int(k)), Nat.from_u64(@denominator()))
 }
 
 // The rank of the float that's nearest to the spacing.
 pub fn Marks.rounded_spacing(self) -> Rank {
-  nearest_rank<T>(@stride().to_integer(), @denominator())
+  nearest_rank<T>(@stride().to_integer(), Nat.from_u64(@denominator()))
 }
 
 // Whether the spacing is less than 2^scale.
 pub fn Marks.is_finer_than(self, scale: Scale) -> Bool {
-  @stride().compare(@denominator().shl(scale)) < 0
+  @stride().compare(Nat.from_u64(@denominator()).shl(scale)) < 0
 }
 
 // The least k whose mark rounds to this rank or a higher one.

@@ -19,9 +19,9 @@ fn expect_quotient<T: Ranked + Number + Float>(a: T, b: T, scale_of_one: Size) {
 fn value<T: Ranked>(x: T) -> Integer { exact_value<T>(x.rank() else panic("it's a number")) }
 
 // Tries the middle of the gap below `rank`, and the numbers just to each side of it.
-fn expect_switch<T: Ranked>(rank: Rank, denominator: Nat) {
-  middle = exact_value<T>(rank - 1).add(exact_value<T>(rank)).mul(denominator.to_integer())
-  twice = denominator.shl(1)
+fn expect_switch<T: Ranked>(rank: Rank, denominator: u64) {
+  middle = exact_value<T>(rank - 1).add(exact_value<T>(rank)).mul(Integer.from_i128(denominator))
+  twice = Nat.from_u64(denominator).shl(1)
   expect nearest_rank<T>(middle.sub_int(1), twice) == rank - 1
   expect nearest_rank<T>(middle, twice) == if rank % 2 == 0 { rank } else { rank - 1 }
   expect nearest_rank<T>(middle.add_int(1), twice) == rank
@@ -31,7 +31,7 @@ fn expect_switch<T: Ranked>(rank: Rank, denominator: Nat) {
   expect nearest_rank<T>(least.sub_int(1), twice) == rank - 1
 }
 
-fn expect_switches<T: Ranked>(denominator: Nat) {
+fn expect_switches<T: Ranked>(denominator: u64) {
   for exponent in [0, 1, 2, 3, 100, T.infinite_rank >> T.fraction_bits] {
     for offset in -2..=2 {
       rank = min((exponent << T.fraction_bits) + offset, T.infinite_rank)
@@ -42,7 +42,7 @@ fn expect_switches<T: Ranked>(denominator: Nat) {
 }
 
 test "a tie goes to the even float, at zero, at infinity and where the gaps change" {
-  denominator = Nat.from_u64(each(u64(1), 3, 1 << 63, u64.max_value()))
+  denominator = each(u64(1), 3, 1 << 63, u64.max_value())
   expect_switches<F64>(denominator)
   expect_switches<F32>(denominator)
 }
