@@ -8,7 +8,6 @@ import ./src/marked_grid { MarkedGrid }
 import ./src/marks { Layout, Marks }
 import ./src/probability { impossible, one_in }
 import ./src/ranks { Rank, Ranked }
-import ./src/spacing { widest_scale }
 import ./src/span { Span }
 import ./src/supply
 import ./src/weighted { Weighted }
@@ -155,14 +154,22 @@ pub fn Interval.grid(self) -> Sampler<T> fails Unbounded {
 // by step 1/10, [0.1, 0.3] has 0.1, 0.2 and 0.3.
 pub fn Interval.grid_by_step(self, numerator: u64, denominator: u64) -> Sampler<T>
     fails GridRefusal {
+  claim if succeeds { result.interval == self }
+
   @grid_of(:step(numerator, denominator))
 }
 
 // The same, from the n + 1 real numbers that cut the interval into n equal parts. They run from its
 // low end to its high one, whether or not those are included.
-pub fn Interval.grid_by_parts(self, n: u64) -> Sampler<T> fails GridRefusal { @grid_of(:parts(n)) }
+pub fn Interval.grid_by_parts(self, n: u64) -> Sampler<T> fails GridRefusal {
+  claim if succeeds { result.interval == self }
+
+  @grid_of(:parts(n))
+}
 
 fn Interval.grid_of(self, layout: Layout) -> Sampler<T> fails GridRefusal {
+  claim if succeeds { result.interval == self }
+
   if not @span.is_bounded() { fail :unbounded }
   if layout.has_zero() { fail :zero }
   marks = Marks { span: @span, layout }
@@ -171,7 +178,7 @@ fn Interval.grid_of(self, layout: Layout) -> Sampler<T> fails GridRefusal {
     return @equally_likely()
   }
 
-  if marks.is_finer_than(widest_scale<T>(@span.first, @span.last)) { fail :too_fine }
+  if marks.are_too_fine() { fail :too_fine }
   plan = MarkedGrid.new(marks) else fail :no_point
   Sampler { interval: self, mode: :marked(plan) }
 }
@@ -246,7 +253,7 @@ spec fn Sampler.reaches(self, rank: Int) -> Bool {
     :weighted(plan) => plan.is_reachable(rank)
     :equal(_) => true
     :grid(plan) => plan.is_point(rank)
-    :marked(plan) => plan.has(rank)
+    :marked(plan) => plan.is_point(rank)
   }
 }
 
@@ -285,6 +292,9 @@ pub fn Sampler.count(self) -> u64 {
 // The float at this position among those that can be drawn, counting from 0 in increasing order.
 // It's none from `count()` upward.
 pub fn Sampler.at(self, position: u64) -> T? {
+  claim (result is none) == (position >= @count())
+  claim if result is some(x) { @may_draw(x) }
+
   if position >= @count() { return none }
   T.from_rank(match @mode {
     :weighted(plan) => plan.rank_at(position)
@@ -358,6 +368,6 @@ spec fn Sampler.goes_by(self, choice: Choice, chosen: u64?, outcome: Rank?) -> B
     :grid(plan) =>
       choice.count == @count() and outcome is some(rank) and plan.is_point_at(index, rank)
     :marked(plan) =>
-      choice.count == @count() and outcome is some(rank) and rank == plan.rank_at(index)
+      choice.count == @count() and outcome is some(rank) and plan.is_point_at(index, rank)
   }
 }

@@ -80,15 +80,16 @@ fn count_is_right<T: Ranked + Number>(low: End<T>, high: End<T>) -> Bool {
 
 spec fn is_finite<T: Ranked + Number>(end: End<T>) -> Bool { F64(float_at(end)).is_finite() }
 
-pub type Mode = weighted(Rounding) | equally_likely | grid
+pub type Mode = weighted(Rounding) | equally_likely | grid | by_step(u64, u64) | by_parts(u64)
 
 fn sampler_for<T: Ranked + Number>(low: End<T>, high: End<T>, mode: Mode) -> Sampler<T> {
   claim if succeeds {
     Interval.new(low, high) returns interval and result.interval == interval
   }
 
-  // An interval that's accepted is only refused a mode that needs two finite ends.
-  claim if Interval.new(low, high) returns _ {
+  // An interval that's accepted is only refused a mode that needs two finite ends, unless the
+  // spacing is the caller's own.
+  claim if mode is not (:by_step(_, _) | :by_parts(_)) and Interval.new(low, high) returns _ {
     fails == (mode != :equally_likely and not (is_finite(low) and is_finite(high)))
   }
 
@@ -97,6 +98,8 @@ fn sampler_for<T: Ranked + Number>(low: End<T>, high: End<T>, mode: Mode) -> Sam
     :weighted(rounding) => interval.weighted(rounding)
     :equally_likely => interval.equally_likely()
     :grid => interval.grid()
+    :by_step(numerator, denominator) => interval.grid_by_step(numerator, denominator)
+    :by_parts(n) => interval.grid_by_parts(n)
   }
 }
 
@@ -146,13 +149,19 @@ fn chances_of_draws<T: Ranked + Number>(
   )
 }
 
-fn reports_never_panic<T: Ranked + Number>(low: End<T>, high: End<T>, mode: Mode, x: T) {
+fn reports_never_panic<T: Ranked + Number>(
+  low: End<T>,
+  high: End<T>,
+  mode: Mode,
+  x: T,
+  position: u64,
+) {
   claim never panics
 
   sampler = sampler_for(low, high, mode)
   interval = sampler.interval
   _ = (interval.count(), interval.has(x), interval.first(), interval.last())
-  _ = (sampler.count(), sampler.step(), sampler.probability(x))
+  _ = (sampler.count(), sampler.step(), sampler.probability(x), sampler.at(position))
 }
 
 // Lengths need the exact values of floats, which src/values.stet gives by rank.
@@ -276,13 +285,20 @@ fn grid_chance<T: Ranked + Number>(interval: Interval<T>, x: T) -> Probability {
   interval.grid().probability(x)
 }
 
-fn for_format<T: Ranked + Number>(low: End<T>, high: End<T>, x: T, mode: Mode, edit bits: Bits) {
+fn for_format<T: Ranked + Number>(
+  low: End<T>,
+  high: End<T>,
+  x: T,
+  mode: Mode,
+  i: u64,
+  edit bits: Bits,
+) {
   claim never panics
 
   _ = interval_is_right(low, high, x)
   _ = by_shorthand(low, high)
   _ = count_is_right(low, high)
-  reports_never_panic(low, high, mode, x)
+  reports_never_panic(low, high, mode, x, i)
   if mode is :weighted(rounding) {
     _ = weighted_chance(low, high, rounding, x)
     _ = weighted_count_is_right(low, high, rounding, x)
@@ -297,10 +313,10 @@ fn for_format<T: Ranked + Number>(low: End<T>, high: End<T>, x: T, mode: Mode, e
 }
 
 // A generic function is proved for the types that it's called with.
-pub fn for_f64(low: End<F64>, high: End<F64>, x: F64, mode: Mode, edit bits: Bits) {
-  for_format(low, high, x, mode, edit bits)
+pub fn for_f64(low: End<F64>, high: End<F64>, x: F64, mode: Mode, i: u64, edit bits: Bits) {
+  for_format(low, high, x, mode, i, edit bits)
 }
 
-pub fn for_f32(low: End<F32>, high: End<F32>, x: F32, mode: Mode, edit bits: Bits) {
-  for_format(low, high, x, mode, edit bits)
+pub fn for_f32(low: End<F32>, high: End<F32>, x: F32, mode: Mode, i: u64, edit bits: Bits) {
+  for_format(low, high, x, mode, i, edit bits)
 }

@@ -3,15 +3,15 @@
 
 part proofs/grid
 
-import big { exponents_add, power, power_of_two_is_monotonic, power_of_two_is_shift }
+import big { exponents_add, power, power_of_two_is_shift }
 import ./choice { Choice }
 import ./ranks { Rank, Ranked }
 import ./spacing {
   Scale, ceiling_steps, floor_steps, floor_steps_divides, is_within, missing_digits, rank_of,
-  significand_gives_value, widest_scale,
+  significand_gives_value, widest_gap_is_at_an_end, widest_scale,
 }
 import ./span { Span }
-import ./values { gap_after, gaps_double, value_of }
+import ./values { gap_after, value_of }
 import ./words { Width }
 
 // The step is 2^scale, and the lowest point is `first_point` steps from zero.
@@ -49,7 +49,7 @@ pub inline fn Grid.attempt<T: Ranked, E>(self, read_bits: fn(Width) -> u64 fails
 pub inline fn Grid.rank_at(self, index: u64) -> Rank {
   require index < @points.count
 
-  claim @span.has(result) and @is_point(result)
+  claim @span.has(result) and @is_point(result) and @is_point_at(index, result)
 
   steps = @first_point + Int(index)
   proof steps_stay_below<T>(steps, @span.last, @scale)

@@ -1,11 +1,19 @@
 // The marks that a caller asks for, which are exact and evenly spaced. Mark k is
 // (origin + k * stride) / denominator, in units of the smallest positive float. Those three numbers
 // can have over 2,000 digits, so they're worked out when needed, and a sampler stays a plain value.
-import big { Integer, Nat }
+
+part proofs/marks
+
+import big { Integer, Nat, exponents_add, power }
+import ./lines { Line, Whole, is_hit, line_by_parts, line_by_step, mark_rounds_to }
 import ./nearest { nearest_rank, threshold, times }
 import ./ranks { Rank, Ranked }
-import ./spacing { Scale, exact_value, scale_of_one }
+import ./rounding {
+  rounds_between_thresholds, rounds_to, threshold_is_in_its_gap, threshold_of, thresholds_increase,
+}
+import ./spacing { exact_value, scale_of_one, widest_gap_is_at_an_end, widest_scale }
 import ./span { Span }
+import ./values { gap_after, gaps_double, magnitude_of, value_of, values_increase }
 
 // A step is a numerator and a denominator.
 pub type Layout = step(u64, u64) | parts(u64)
@@ -22,7 +30,19 @@ pub fn Layout.has_zero(self) -> Bool {
 pub data Marks<T: Ranked> { span: Span<T>, layout: Layout }
   where span.is_bounded() and not layout.has_zero()
 
+pub spec fn Marks.line(self) -> Line {
+  match @layout {
+    :step(numerator, denominator) => line_by_step<T>(numerator, denominator)
+    :parts(n) => line_by_parts<T>(@span.low, @span.high, n)
+  }
+}
+
+// The parts of an interval with no length have all their marks in one place.
+pub fn Marks.are_apart(self) -> Bool { @span.low < @span.high or @layout is :step(_, _) }
+
 fn Marks.origin(self) -> Integer {
+  claim result.value() == @line().origin
+
   match @layout {
     :step(_, _) => Integer.from_int(0)
     :parts(n) => times(exact_value<T>(@span.low), n)
@@ -30,6 +50,9 @@ fn Marks.origin(self) -> Integer {
 }
 
 fn Marks.stride(self) -> Nat {
+  claim result.value() == @line().stride
+
+  proof line_is_sound(self)
   match @layout {
     :step(numerator, _) => Nat.from_u64(numerator).shl(scale_of_one<T>())
     :parts(_) => exact_value<T>(@span.high).sub(exact_value<T>(@span.low)).magnitude
@@ -44,36 +67,82 @@ fn Marks.denominator(self) -> u64 {
 
 // The rank of the float that mark k rounds to.
 pub fn Marks.rounded(self, k: Int) -> Rank {
+  claim mark_rounds_to<T>(@line(), k, result) and result.abs() <= T.infinite_rank
+
   nearest_rank<T>(@origin().add(@stride().to_integer().mul_int(k)), Nat.from_u64(@denominator()))
 }
 
 // The rank of the float that's nearest to the spacing.
 pub fn Marks.rounded_spacing(self) -> Rank {
+  claim rounds_to<T>(@line().stride, @line().denominator, result)
+  claim 0 <= result <= T.infinite_rank
+
   nearest_rank<T>(@stride().to_integer(), Nat.from_u64(@denominator()))
 }
 
-// Whether the spacing is less than 2^scale.
-pub fn Marks.is_finer_than(self, scale: Scale) -> Bool {
-  @stride().compare(Nat.from_u64(@denominator()).shl(scale)) < 0
+// Whether the spacing is less than the widest gap between two neighboring permitted floats.
+pub fn Marks.are_too_fine(self) -> Bool {
+  require @span.first < @span.last
+
+  claim result != @are_coarse()
+
+  @stride().compare(Nat.from_u64(@denominator()).shl(widest_scale<T>(@span.first, @span.last))) < 0
+}
+
+pub spec fn Marks.are_coarse(self) -> Bool {
+  @span.first < @span.last and @line().stride >= @widest_gap() * @line().denominator
+}
+
+pub spec fn Marks.widest_gap(self) -> Int { power(2, @scale()) }
+
+// The same as `widest_scale`, which proofs can't call for a format that they know nothing of.
+spec fn Marks.scale(self) -> Int {
+  max((max(-@span.first, @span.last) - 1) / (1 << T.fraction_bits) - 1, 0)
 }
 
 // The least k whose mark rounds to this rank or a higher one.
 pub fn Marks.first_reaching(self, rank: Rank) -> Integer {
-  require @span.low < @span.high or @layout is :step(_, _)
+  require @are_apart(), -T.infinite_rank < rank <= T.infinite_rank
 
+  claim result.value() == first_k<T>(@line(), rank)
+
+  proof line_is_sound(self)
   ceiling_div(threshold<T>(rank, @denominator()).sub(@origin().shl(1)), @stride().shl(1))
 }
 
-// Whether any mark rounds to the finite float with this rank.
+pub spec fn first_k<T: Ranked>(line: Line, rank: Int) -> Int {
+  opaque
+
+  ceiling(threshold_of<T>(rank, line.denominator) - 2 * line.origin, 2 * line.stride)
+}
+
+// Whether any mark rounds to the permitted float with this rank.
 pub fn Marks.hit(self, rank: Rank) -> Bool {
-  // The parts of an interval with no length have all their marks in one place.
-  if @span.low == @span.high and @layout is :parts(_) { return rank == @span.low }
+  require @span.has(rank)
+
+  claim result == is_hit<T>(@line(), rank)
+
+  if not @are_apart() {
+    proof a_lone_end_is_hit<T>(rank, @denominator())
+    return true
+  }
+
+  proof hit_by_its_run(self, rank)
   @first_reaching(rank).compare(@first_reaching(rank + 1)) < 0
 }
 
 // Integer's own divisions recurse, so they couldn't be shown not to cause a panic.
 fn ceiling_div(n: Integer, divisor: Nat) -> Integer {
-  division = n.magnitude.long_div_rem(divisor) else panic("the marks are apart")
+  require not divisor.is_zero()
+
+  claim result.value() == ceiling(n.value(), divisor.value())
+
+  division = n.magnitude.long_div_rem(divisor) else panic("the divisor isn't 0")
+  proof ceiling_by_magnitude(n.magnitude.value(), divisor.value())
   rounds_up = not n.negative and not division.remainder.is_zero()
   Integer.from_sign_and_magnitude(n.negative, division.quotient).add_int(Int(rounds_up))
+}
+
+spec fn ceiling(n: Int, divisor: Int) -> Int {
+  if divisor > 0 { n.ceil_div(divisor) } else { 0 }
 }

@@ -17,7 +17,7 @@ pub fn nearest_rank<T: Ranked>(numerator: Integer, denominator: Nat) -> Rank {
   require not denominator.is_zero()
 
   claim rounds_to<T>(numerator.value(), denominator.value(), result)
-  claim result.abs() <= T.infinite_rank
+  claim result.abs() <= T.infinite_rank and (numerator.negative or result >= 0)
 
   magnitude = nearest_magnitude<T>(numerator.magnitude, denominator)
   proof rounding_is_symmetric<T>(numerator.magnitude.value(), denominator.value(), magnitude)

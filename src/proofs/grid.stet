@@ -30,18 +30,6 @@ proof fn steps_give_value<T: Ranked>(steps: Int, scale: Scale) {
   }
 }
 
-// The widest gap between `low` and `high` is at the end that's further from zero.
-proof fn widest_gap_is_at_an_end<T: Ranked>(low: Int, high: Int, rank: Int, scale: Int) {
-  require low <= rank < high, scale == max((max(-low, high) - 1) / (1 << T.fraction_bits) - 1, 0)
-
-  claim gap_after<T>(rank) <= power(2, scale)
-  claim gap_after<T>(if -low > high { low } else { high - 1 }) == power(2, scale)
-
-  gaps_double<T>(low)
-  gaps_double<T>(high - 1)  // Either end may have the widest gap.
-  power_of_two_is_monotonic(max(rank, -rank - 1) / (1 << T.fraction_bits) - 1, scale)
-}
-
 proof fn is_floor(n: Int, divisor: Int, quotient: Int) {
   require divisor > 0, quotient * divisor <= n < (quotient + 1) * divisor
 
