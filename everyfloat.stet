@@ -4,8 +4,9 @@ pub module
 
 import ./src/choice { Choice }
 import ./src/grid { Grid }
+import ./src/lines { Line, is_hit }
 import ./src/marked_grid { MarkedGrid }
-import ./src/marks { Layout, Marks }
+import ./src/marks { Layout, Marks, line_of }
 import ./src/probability { impossible, one_in }
 import ./src/ranks { Rank, Ranked }
 import ./src/span { Span }
@@ -169,6 +170,11 @@ pub fn Interval.grid_by_parts(self, n: u64) -> Sampler<T> fails GridRefusal {
 
 fn Interval.grid_of(self, layout: Layout) -> Sampler<T> fails GridRefusal {
   claim if succeeds { result.interval == self }
+  claim if succeeds {
+    every rank in @span.first..=@span.last {
+      result.reaches(rank) == is_hit<T>(@line(layout), rank)
+    }
+  }
 
   if not @span.is_bounded() { fail :unbounded }
   if layout.has_zero() { fail :zero }
@@ -182,6 +188,8 @@ fn Interval.grid_of(self, layout: Layout) -> Sampler<T> fails GridRefusal {
   plan = MarkedGrid.new(marks) else fail :no_point
   Sampler { interval: self, mode: :marked(plan) }
 }
+
+internal spec fn Interval.line(self, layout: Layout) -> Line { line_of(@span, layout) }
 
 // A way to draw from an interval. It never changes, so make it once and draw from it many times.
 pub type Sampler<T: Ranked> { pub readonly interval: Interval<T>, mode: Mode<T> }
@@ -266,6 +274,7 @@ spec fn was_accepted<T: Ranked>(x: T) -> Bool {
 // permit.
 pub fn Sampler.probability(self, x: T) -> Probability {
   claim result.is_zero() != @may_draw(x)
+  claim if @mode is not :weighted(_) { result.is_ratio(Int(@may_draw(x)), @count()) }
 
   rank = x.rank() else return impossible()
   if not @interval.span.has(rank) { return impossible() }
@@ -307,13 +316,15 @@ pub fn Sampler.at(self, position: u64) -> T? {
 // The float that's nearest to a grid's exact spacing. It's none for the other modes, for a single
 // point, and if it would be infinite.
 pub fn Sampler.step(self) -> T? {
+  claim never panics
+  claim terminates
   claim match @mode {
     :weighted(_) | :equal(_) => result is none
     :grid(plan) => result is some(step) and step.rank() == plan.step()
     :marked(plan) => if result is some(step) {
-      step.rank() is some(rank) and plan.step() == rank
+      step.rank() is some(rank) and plan.has_step(rank)
     } else {
-      plan.step() is none
+      plan.has_step(none)
     }
   }
 

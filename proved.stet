@@ -1,9 +1,12 @@
 // The package's promises, in terms of the floats' own comparisons and exact values. Each is a
 // function that makes the calls that a user would. Nothing imports this file.
 import big { exponents_add, power, power_of_two_is_shift }
-import ./everyfloat { Bits, End, Interval, Probability, Refusal, Rounding, Sampler }
+import ./everyfloat { Bits, End, GridRefusal, Interval, Probability, Refusal, Rounding, Sampler }
 import ./src/grid { multiples_between }
+import ./src/lines { Line, is_hit, line_by_parts, line_by_step, one }
+import ./src/marks { Layout }
 import ./src/ranks { Ranked }
+import ./src/rounding { rounds_to }
 import ./src/shares { Reals, all_shares, share, shares_make_the_whole, whole }
 import ./src/values { gap_after, value_of }
 
@@ -243,6 +246,7 @@ spec fn worth<T: Ranked + Number>(x: T) -> Int { value_of<T>(rank_of(x)) }
 // worth something else, and so would every length in these claims.
 pub proof fn one_is_worth_one() {
   claim worth(F64(1.0)) == power(2, 1074) and worth(F32(1.0)) == power(2, 149)
+  claim one<F64>() == worth(F64(1.0)) and one<F32>() == worth(F32(1.0))
 }
 
 // A grid's step is the widest gap between two neighboring permitted floats.
@@ -285,11 +289,107 @@ fn grid_chance<T: Ranked + Number>(interval: Interval<T>, x: T) -> Probability {
   interval.grid().probability(x)
 }
 
+// The claims below call a grid's marks `interval.line(layout)`. Those are the ones that were asked
+// for, as src/lines.stet defines them.
+fn marks_are_as_asked<T: Ranked + Number>(
+  low: End<T>,
+  high: End<T>,
+  layout: Layout,
+) -> Interval<T> {
+  claim if succeeds {
+    result.line(layout) == match layout {
+      :step(numerator, denominator) => line_by_step<T>(numerator, denominator)
+      :parts(n) => line_by_parts<T>(rank_of(float_at(low)), rank_of(float_at(high)), n)
+    }
+  }
+
+  Interval.new(low, high)
+}
+
+fn own_grid<T: Ranked + Number>(interval: Interval<T>, layout: Layout) -> Sampler<T>
+    fails GridRefusal {
+  claim if succeeds { result.interval == interval }
+
+  match layout {
+    :step(numerator, denominator) => interval.grid_by_step(numerator, denominator)
+    :parts(n) => interval.grid_by_parts(n)
+  }
+}
+
+// Whether the spacing is less than a gap between two neighboring permitted floats.
+spec fn is_too_fine<T: Ranked + Number>(interval: Interval<T>, marks: Line) -> Bool {
+  any rank in rank_of(interval.first())..rank_of(interval.last()) {
+    marks.stride < gap_after<T>(rank) * marks.denominator
+  }
+}
+
+spec fn is_point<T: Ranked + Number>(interval: Interval<T>, marks: Line, x: T) -> Bool {
+  interval.has(x) and is_hit<T>(marks, rank_of(x))
+}
+
+// A grid by step or by parts is refused for the first reason that applies. If it's refused for
+// having no point, then it has none, since `x` may be any float.
+fn own_grid_refusal<T: Ranked + Number>(
+  low: End<T>,
+  high: End<T>,
+  layout: Layout,
+  x: T,
+) -> GridRefusal? {
+  claim if succeeds and Interval.new(low, high) returns interval {
+    if not (is_finite(low) and is_finite(high)) {
+      result == :unbounded
+    } else if layout is :step(0, _) | :step(_, 0) | :parts(0) {
+      result == :zero
+    } else if is_too_fine(interval, interval.line(layout)) {
+      result == :too_fine
+    } else {
+      result is none or (result == :no_point and not is_point(interval, interval.line(layout), x))
+    }
+  }
+
+  interval = Interval.new(low, high)
+  _ = own_grid(interval, layout) catch refusal { return refusal }
+  none
+}
+
+// Its points are the permitted floats that a mark rounds to. It reports the same chance for each of
+// them, and none for any other float.
+fn own_grid_chance<T: Ranked + Number>(
+  interval: Interval<T>,
+  layout: Layout,
+  x: T,
+) -> (Probability, u64) {
+  claim if succeeds {
+    result.0.is_ratio(Int(is_point(interval, interval.line(layout), x)), result.1)
+  }
+
+  grid = own_grid(interval, layout)
+  (grid.probability(x), grid.count())
+}
+
+// Its step is the float nearest to its spacing, unless that's infinite or there's only one point.
+fn own_grid_step<T: Ranked + Number>(interval: Interval<T>, layout: Layout) -> (T?, u64) {
+  spec marks = interval.line(layout)
+  claim if succeeds and result.0 is some(step) {
+    result.1 > 1
+      and F64(step).is_finite()
+      and rounds_to<T>(marks.stride, marks.denominator, rank_of(step))
+  }
+
+  claim if succeeds and result.0 is none {
+    result.1 == 1 or rounds_to<T>(marks.stride, marks.denominator, T.infinite_rank)
+  }
+
+  grid = own_grid(interval, layout)
+  (grid.step(), grid.count())
+}
+
 fn for_format<T: Ranked + Number>(
   low: End<T>,
   high: End<T>,
   x: T,
   mode: Mode,
+  layout: Layout,
   i: u64,
   edit bits: Bits,
 ) {
@@ -307,16 +407,36 @@ fn for_format<T: Ranked + Number>(
   _ = equal_chance(Interval.new(low, high), x)
   _ = grid_step(Interval.new(low, high), x)
   _ = grid_chance(Interval.new(low, high), x)
+  _ = marks_are_as_asked(low, high, layout)
+  _ = own_grid_refusal(low, high, layout, x)
+  _ = own_grid_chance(Interval.new(low, high), layout, x)
+  _ = own_grid_step(Interval.new(low, high), layout)
   _ = chances_of_draws(sampler_for(low, high, mode), edit bits)
   _ = draw_is_permitted(low, high, mode)
   _ = draw_from_is_permitted(low, high, mode, edit bits)
 }
 
 // A generic function is proved for the types that it's called with.
-pub fn for_f64(low: End<F64>, high: End<F64>, x: F64, mode: Mode, i: u64, edit bits: Bits) {
-  for_format(low, high, x, mode, i, edit bits)
+pub fn for_f64(
+  low: End<F64>,
+  high: End<F64>,
+  x: F64,
+  mode: Mode,
+  layout: Layout,
+  i: u64,
+  edit bits: Bits,
+) {
+  for_format(low, high, x, mode, layout, i, edit bits)
 }
 
-pub fn for_f32(low: End<F32>, high: End<F32>, x: F32, mode: Mode, i: u64, edit bits: Bits) {
-  for_format(low, high, x, mode, i, edit bits)
+pub fn for_f32(
+  low: End<F32>,
+  high: End<F32>,
+  x: F32,
+  mode: Mode,
+  layout: Layout,
+  i: u64,
+  edit bits: Bits,
+) {
+  for_format(low, high, x, mode, layout, i, edit bits)
 }

@@ -1,16 +1,20 @@
 // Which marks a caller asks for, and which floats they round to. This is only for claims. It shares
-// just `scale_of_one` with the code that they're about, and proved.stet checks that.
+// no code with marks.stet.
 import big { power }
 import ./ranks { Ranked }
 import ./rounding { rounds_to }
-import ./spacing { scale_of_one }
 import ./values { value_of }
 
 // Mark k is (origin + k * stride) / denominator. If there's a last k, the first is 0.
 pub spec data Line { origin: Int, stride: Int, denominator: Int, last_k: Int? }
 
+// What the float 1 is worth. proved.stet checks this.
+pub spec fn one<T: Ranked>() -> Int {
+  power(2, T.infinite_rank / (2 << T.fraction_bits) - 1 + T.fraction_bits)
+}
+
 pub spec fn line_by_step<T: Ranked>(numerator: Int, denominator: Int) -> Line {
-  Line { origin: 0, stride: numerator * power(2, scale_of_one<T>()), denominator, last_k: none }
+  Line { origin: 0, stride: numerator * one<T>(), denominator, last_k: none }
 }
 
 // `low` and `high` are ranks.

@@ -7,7 +7,7 @@
 part proofs/marked_grid
 
 import ./choice { Choice }
-import ./lines { is_hit, mark_rounds_to }
+import ./lines { Line, is_hit, mark_rounds_to }
 import ./marks {
   Marks, first_k, first_k_increases, first_k_is_small, hit_by_its_run, line_is_sound,
   marks_of_a_float, one_mark_at_most,
@@ -102,15 +102,17 @@ pub fn MarkedGrid.has(self, rank: Rank) -> Bool {
 }
 
 pub fn MarkedGrid.step(self) -> Rank? {
-  spec line = @marks.line()
-  claim if result is some(step) {
-    @count() > 1
-      and step.abs() < T.infinite_rank
-      and rounds_to<T>(line.stride, line.denominator, step)
-  } else {
-    @count() == 1 or rounds_to<T>(line.stride, line.denominator, T.infinite_rank)
-  }
+  claim @has_step(result)
 
   step = @marks.rounded_spacing()
   if @count() == 1 or step == T.infinite_rank { none } else { step }
+}
+
+pub spec fn MarkedGrid.has_step(self, step: Rank?) -> Bool {
+  Line { stride, denominator, .. } = @marks.line()
+  if step is some(rank) {
+    @count() > 1 and 0 <= rank < T.infinite_rank and rounds_to<T>(stride, denominator, rank)
+  } else {
+    @count() == 1 or rounds_to<T>(stride, denominator, T.infinite_rank)
+  }
 }

@@ -30,10 +30,14 @@ pub fn Layout.has_zero(self) -> Bool {
 pub data Marks<T: Ranked> { span: Span<T>, layout: Layout }
   where span.is_bounded() and not layout.has_zero()
 
-pub spec fn Marks.line(self) -> Line {
-  match @layout {
+pub spec fn Marks.line(self) -> Line { line_of(@span, @layout) }
+
+pub spec fn line_of<T: Ranked>(span: Span<T>, layout: Layout) -> Line {
+  opaque
+
+  match layout {
     :step(numerator, denominator) => line_by_step<T>(numerator, denominator)
-    :parts(n) => line_by_parts<T>(@span.low, @span.high, n)
+    :parts(n) => line_by_parts<T>(span.low, span.high, n)
   }
 }
 
@@ -85,6 +89,11 @@ pub fn Marks.are_too_fine(self) -> Bool {
   require @span.first < @span.last
 
   claim result != @are_coarse()
+  claim result == any rank in @span.first..@span.last {
+    @line().stride < gap_after<T>(rank) * @line().denominator
+  } by {
+    coarse_for_every_gap(self)
+  }
 
   @stride().compare(Nat.from_u64(@denominator()).shl(widest_scale<T>(@span.first, @span.last))) < 0
 }

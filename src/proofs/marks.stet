@@ -55,6 +55,26 @@ pub proof fn line_is_sound<T: Ranked>(marks: Marks<T>) {
   values_increase<T>(marks.span.low, marks.span.high)
 }
 
+proof fn coarse_for_every_gap<T: Ranked>(marks: Marks<T>) {
+  require marks.span.first < marks.span.last
+
+  spec line = marks.line()
+  spec (first, last) = (marks.span.first, marks.span.last)
+  claim marks.are_coarse()
+    == every rank in first..last { line.stride >= gap_after<T>(rank) * line.denominator }
+
+  line_is_sound(marks)
+  widest_gap_is_at_an_end<T>(first, last, first, marks.scale())
+  prove every rank in first..last {
+    gap_after<T>(rank) * line.denominator <= marks.widest_gap() * line.denominator
+  } by {
+    widest_gap_is_at_an_end<T>(first, last, rank, marks.scale())
+  }
+
+  spec widest = if -first > last { first } else { last - 1 }
+  prove gap_after<T>(widest) * line.denominator == marks.widest_gap() * line.denominator
+}
+
 // A permitted float is hit just if its run isn't empty. By parts, the run may go beyond an end, but
 // then it has that end's own mark too.
 pub proof fn hit_by_its_run<T: Ranked>(marks: Marks<T>, rank: Int) {
