@@ -2,6 +2,8 @@
 
 pub module
 
+part src/proofs/positions
+
 import ./src/choice { Choice }
 import ./src/grid { Grid }
 import ./src/lines { Line, is_hit }
@@ -302,7 +304,9 @@ pub fn Sampler.count(self) -> u64 {
 // It's none from `count()` upward.
 pub fn Sampler.at(self, position: u64) -> T? {
   claim (result is none) == (position >= @count())
-  claim if result is some(x) { @may_draw(x) }
+  claim if result is some(x) {
+    @may_draw(x) and x.rank() is some(rank) and @is_at(position, rank)
+  }
 
   if position >= @count() { return none }
   T.from_rank(match @mode {
@@ -311,6 +315,17 @@ pub fn Sampler.at(self, position: u64) -> T? {
     :grid(plan) => plan.rank_at(position)
     :marked(plan) => plan.rank_at(position)
   })
+}
+
+// Whether the float with this rank is at this position. src/proofs/positions.stet proves that each
+// float that can be drawn has one position, and that they're in order.
+spec fn Sampler.is_at(self, position: Int, rank: Int) -> Bool {
+  0 <= position < @count() and @interval.span.has(rank) and match @mode {
+    :weighted(plan) => rank == plan.lowest() + position
+    :equal(_) => rank == @interval.span.first + position
+    :grid(plan) => plan.is_point_at(position, rank)
+    :marked(plan) => plan.is_point_at(position, rank)
+  }
 }
 
 // The float that's nearest to a grid's exact spacing. It's none for the other modes, for a single
@@ -372,13 +387,6 @@ inline fn Sampler.attempt<T: Ranked, E>(self, read_bits: fn(Width) -> u64 fails 
 // for each float that can be drawn, and each draws its own. So those floats are all equally likely.
 spec fn Sampler.goes_by(self, choice: Choice, chosen: u64?, outcome: Rank?) -> Bool {
   index = chosen else return outcome is none
-  match @mode {
-    :weighted(_) => true
-    :equal(_) =>
-      choice.count == @count() and outcome is some(rank) and rank == @interval.span.first + index
-    :grid(plan) =>
-      choice.count == @count() and outcome is some(rank) and plan.is_point_at(index, rank)
-    :marked(plan) =>
-      choice.count == @count() and outcome is some(rank) and plan.is_point_at(index, rank)
-  }
+  @mode is :weighted(_)
+    or (choice.count == @count() and outcome is some(rank) and @is_at(index, rank))
 }

@@ -1,7 +1,9 @@
 // The package's promises, in terms of the floats' own comparisons and exact values. Each is a
 // function that makes the calls that a user would. Nothing imports this file.
 import big { exponents_add, power, power_of_two_is_shift }
-import ./everyfloat { Bits, End, GridRefusal, Interval, Probability, Refusal, Rounding, Sampler }
+import ./everyfloat {
+  Bits, End, GridRefusal, Interval, Probability, Refusal, Rounding, Sampler, positions_increase,
+}
 import ./src/grid { multiples_between }
 import ./src/lines { Line, is_hit, line_by_parts, line_by_step, one }
 import ./src/marks { Layout }
@@ -384,6 +386,34 @@ fn own_grid_step<T: Ranked + Number>(interval: Interval<T>, layout: Layout) -> (
   (grid.step(), grid.count())
 }
 
+// In every mode, each position below the count holds a float that has a chance, and a later
+// position holds a greater one. So there are at least `count()` such floats.
+fn positions_are_in_order<T: Ranked + Number>(sampler: Sampler<T>, i: u64, j: u64) -> Bool {
+  claim result
+
+  a = sampler.at(i) else return i >= sampler.count()
+  b = sampler.at(j) else return j >= sampler.count()
+  proof positions_increase(sampler, i, rank_of(a), j, rank_of(b))
+  has_chance = not sampler.probability(a).is_zero()
+  i < sampler.count() and has_chance and (i < j) == (a < b)
+}
+
+// And there are no more, since each of them is at some position. A zero there is +0.
+fn no_float_is_left_out<T: Ranked + Number>(sampler: Sampler<T>, x: T, position: u64) -> T? {
+  spec has_chance = not sampler.probability(x).is_zero()
+  claim if has_chance { 0 <= sampler.position_of(x) < sampler.count() }
+  claim if has_chance and position == sampler.position_of(x) { result == x }
+  claim if result is some(found) { not is_negative_zero(found) }
+
+  found = try sampler.at(position)
+  if not sampler.probability(x).is_zero() {
+    proof positions_increase(sampler, position, rank_of(found), sampler.position_of(x), rank_of(x))
+    proof positions_increase(sampler, sampler.position_of(x), rank_of(x), position, rank_of(found))
+  }
+
+  found
+}
+
 fn for_format<T: Ranked + Number>(
   low: End<T>,
   high: End<T>,
@@ -391,6 +421,7 @@ fn for_format<T: Ranked + Number>(
   mode: Mode,
   layout: Layout,
   i: u64,
+  j: u64,
   edit bits: Bits,
 ) {
   claim never panics
@@ -411,6 +442,8 @@ fn for_format<T: Ranked + Number>(
   _ = own_grid_refusal(low, high, layout, x)
   _ = own_grid_chance(Interval.new(low, high), layout, x)
   _ = own_grid_step(Interval.new(low, high), layout)
+  _ = positions_are_in_order(sampler_for(low, high, mode), i, j)
+  _ = no_float_is_left_out(sampler_for(low, high, mode), x, i)
   _ = chances_of_draws(sampler_for(low, high, mode), edit bits)
   _ = draw_is_permitted(low, high, mode)
   _ = draw_from_is_permitted(low, high, mode, edit bits)
@@ -424,9 +457,10 @@ pub fn for_f64(
   mode: Mode,
   layout: Layout,
   i: u64,
+  j: u64,
   edit bits: Bits,
 ) {
-  for_format(low, high, x, mode, layout, i, edit bits)
+  for_format(low, high, x, mode, layout, i, j, edit bits)
 }
 
 pub fn for_f32(
@@ -436,7 +470,8 @@ pub fn for_f32(
   mode: Mode,
   layout: Layout,
   i: u64,
+  j: u64,
   edit bits: Bits,
 ) {
-  for_format(low, high, x, mode, layout, i, edit bits)
+  for_format(low, high, x, mode, layout, i, j, edit bits)
 }

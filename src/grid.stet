@@ -11,7 +11,7 @@ import ./spacing {
   significand_gives_value, widest_gap_is_at_an_end, widest_scale,
 }
 import ./span { Span }
-import ./values { gap_after, value_of }
+import ./values { gap_after, value_of, values_increase }
 import ./words { Width }
 
 // The step is 2^scale, and the lowest point is `first_point` steps from zero.
@@ -24,6 +24,8 @@ pub type Grid<T: Ranked> {
   claim @span.first < @span.last and @scale == widest_scale<T>(@span.first, @span.last)
   claim @first_point == ceiling_steps<T>(@span.first, @scale)
   claim @first_point + @points.count - 1 == floor_steps<T>(@span.last, @scale)
+  claim (@first_point - 1) * power(2, @scale) < value_of<T>(@span.first)
+  claim value_of<T>(@span.last) < (@first_point + @points.count) * power(2, @scale)
   claim -(2 << T.fraction_bits) <= @first_point
   claim @first_point + @points.count - 1 <= 2 << T.fraction_bits
 
@@ -33,6 +35,8 @@ pub fn Grid.new(span: Span<T>) -> Grid<T> {
   scale = widest_scale<T>(span.first, span.last)
   first_point = ceiling_steps<T>(span.first, scale)
   points = Choice.new(u64(floor_steps<T>(span.last, scale) - first_point + 1))
+  proof floor_steps_divides<T>(span.last, scale)
+  proof floor_steps_divides<T>(-span.first, scale)
   Grid { span, scale, first_point, points }
 }
 

@@ -113,9 +113,13 @@ pub fn Weighted.count(self) -> u64 {
 pub fn Weighted.rank_at(self, index: u64) -> Rank {
   require index < @count()
 
+  claim result == @lowest() + index and @span.has(result) and @is_reachable(result)
+
   skips_low_end = @rounding == :up and @span.has(@span.low)
   @span.rank_at(index + u64(skips_low_end))
 }
+
+pub spec fn Weighted.lowest(self) -> Int { @span.first + Int(not @is_reachable(@span.first)) }
 
 // The length of the reals that round to this float, out of those that round to any permitted one.
 pub fn Weighted.probability(self, rank: Rank) -> Probability {

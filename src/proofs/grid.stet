@@ -30,6 +30,30 @@ proof fn steps_give_value<T: Ranked>(steps: Int, scale: Scale) {
   }
 }
 
+pub proof fn points_increase<T: Ranked>(grid: Grid<T>, i: Int, a: Int, j: Int, b: Int) {
+  require grid.is_point_at(i, a), grid.is_point_at(j, b)
+
+  claim (i < j) == (a < b)
+
+  values_increase<T>(min(a, b), max(a, b))
+  prove value_of<T>(b) - value_of<T>(a) == (j - i) * grid.step_value()
+}
+
+// Every point is one of those that are counted.
+pub spec fn Grid.index_of(self, rank: Int) -> Int {
+  opaque
+
+  require @span.has(rank), @is_point(rank)
+
+  claim 0 <= result < @points.count and @is_point_at(result, rank)
+
+  steps = value_of<T>(rank) / @step_value()
+  proof values_increase<T>(@span.first, rank)
+  proof values_increase<T>(rank, @span.last)
+  prove value_of<T>(rank) == steps * @step_value()
+  steps - @first_point
+}
+
 proof fn is_floor(n: Int, divisor: Int, quotient: Int) {
   require divisor > 0, quotient * divisor <= n < (quotient + 1) * divisor
 
