@@ -115,7 +115,6 @@ pub fn Marks.first_reaching(self, rank: Rank) -> Integer {
 
   claim result.value() == first_k<T>(@line(), rank)
 
-  proof line_is_sound(self)
   ceiling_div(threshold<T>(rank, @denominator()).sub(@origin().shl(1)), @stride().shl(1))
 }
 

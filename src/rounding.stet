@@ -32,6 +32,7 @@ pub proof fn rounds_between_thresholds<T: Ranked>(n: Int, d: Int, rank: Int) {
     == ((rank == -T.infinite_rank or threshold_of<T>(rank, d) <= 2 * n)
       and (rank == T.infinite_rank or 2 * n < threshold_of<T>(rank + 1, d)))
 
+  // Each neighbor is beaten on one side of the middle of its gap.
   threshold_is_in_its_gap<T>(rank, d)
   threshold_is_in_its_gap<T>(rank + 1, d)
 }
@@ -55,7 +56,6 @@ pub proof fn thresholds_increase<T: Ranked>(low: Int, high: Int, d: Int) {
   if low < high {
     thresholds_increase<T>(low, high - 1, d)
     threshold_is_in_its_gap<T>(high - 1, d)
-    threshold_is_in_its_gap<T>(high, d)
   }
 }
 
@@ -63,9 +63,7 @@ pub proof fn thresholds_increase<T: Ranked>(low: Int, high: Int, d: Int) {
 pub proof fn rounding_is_symmetric<T: Ranked>(n: Int, d: Int, rank: Int) {
   claim rounds_to<T>(-n, d, -rank) == rounds_to<T>(n, d, rank)
 
-  prove value_of<T>(-rank) == -value_of<T>(rank)
-  prove value_of<T>(-rank - 1) == -value_of<T>(rank + 1)
-  prove value_of<T>(-rank + 1) == -value_of<T>(rank - 1)
+  // The two neighbors change places.
   prove beats<T>(-n, d, -rank, -rank - 1) == beats<T>(n, d, rank, rank + 1)
   prove beats<T>(-n, d, -rank, -rank + 1) == beats<T>(n, d, rank, rank - 1)
 }

@@ -36,7 +36,6 @@ pub proof fn points_increase<T: Ranked>(grid: Grid<T>, i: Int, a: Int, j: Int, b
   claim (i < j) == (a < b)
 
   values_increase<T>(min(a, b), max(a, b))
-  prove value_of<T>(b) - value_of<T>(a) == (j - i) * grid.step_value()
 }
 
 // Every point is one of those that are counted.

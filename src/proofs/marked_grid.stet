@@ -11,11 +11,9 @@ proof fn kept_mark_is_permitted<T: Ranked>(grid: MarkedGrid<T>, index: Int, rank
 
   spec line = grid.marks.line()
   Span { first, last, .. } = grid.marks.span
-  line_is_sound(grid.marks)
   marks_of_a_float<T>(line, grid.first_mark + index, rank)
   if rank < first { first_k_increases<T>(line, rank + 1, first) }
   if rank > last { first_k_increases<T>(line, last + 1, rank) }
-  prove grid.marks.span.has(rank)
   hit_by_its_run(grid.marks, rank)
 }
 
@@ -26,7 +24,6 @@ pub proof fn points_increase<T: Ranked>(grid: MarkedGrid<T>, i: Int, a: Int, j: 
 
   claim (i < j) == (a < b)
 
-  line_is_sound(grid.marks)
   if a < b { first_k_increases<T>(grid.marks.line(), a + 1, b) }
   if b < a { first_k_increases<T>(grid.marks.line(), b + 1, a) }
   if grid.marks.span.first < a < grid.marks.span.last { one_mark_at_most(grid.marks, a) }
@@ -60,12 +57,9 @@ proof fn none_kept_is_none_hit<T: Ranked>(marks: Marks<T>, rank: Int) {
 
   spec line = marks.line()
   Span { first, last, .. } = marks.span
-  line_is_sound(marks)
   hit_by_its_run(marks, rank)
   first_k_increases<T>(line, first, rank)
   first_k_increases<T>(line, rank + 1, last + 1)
-  first_k_increases<T>(line, rank, last)
-  first_k_increases<T>(line, first + 1, rank + 1)
   if rank > first { first_k_increases<T>(line, first + 1, rank) }
   if rank < last { first_k_increases<T>(line, rank + 1, last) }
 }

@@ -8,14 +8,6 @@ proof fn first_k_is_least<T: Ranked>(line: Line, rank: Int, k: Int) {
 
   claim (k >= first_k<T>(line, rank))
     == (2 * (line.origin + k * line.stride) >= threshold_of<T>(rank, line.denominator))
-
-  is_ceiling(threshold_of<T>(rank, line.denominator) - 2 * line.origin, 2 * line.stride, k)
-}
-
-proof fn is_ceiling(n: Int, divisor: Int, k: Int) {
-  require divisor > 0
-
-  claim (k >= ceiling(n, divisor)) == (k * divisor >= n)
 }
 
 proof fn ceiling_by_magnitude(n: Int, divisor: Int) {
@@ -31,8 +23,6 @@ pub proof fn first_k_increases<T: Ranked>(line: Line, low: Int, high: Int) {
   claim first_k<T>(line, low) <= first_k<T>(line, high)
 
   thresholds_increase<T>(low, high, line.denominator)
-  first_k_is_least<T>(line, low, first_k<T>(line, high))
-  first_k_is_least<T>(line, high, first_k<T>(line, high))
 }
 
 // The marks that round to a float are one run.
@@ -63,16 +53,12 @@ proof fn coarse_for_every_gap<T: Ranked>(marks: Marks<T>) {
   claim marks.are_coarse()
     == every rank in first..last { line.stride >= gap_after<T>(rank) * line.denominator }
 
-  line_is_sound(marks)
   widest_gap_is_at_an_end<T>(first, last, first, marks.scale())
   prove every rank in first..last {
     gap_after<T>(rank) * line.denominator <= marks.widest_gap() * line.denominator
   } by {
     widest_gap_is_at_an_end<T>(first, last, rank, marks.scale())
   }
-
-  spec widest = if -first > last { first } else { last - 1 }
-  prove gap_after<T>(widest) * line.denominator == marks.widest_gap() * line.denominator
 }
 
 // A permitted float is hit just if its run isn't empty. By parts, the run may go beyond an end, but
@@ -113,11 +99,8 @@ proof fn ends_are_marks<T: Ranked>(line: Line, low: Int, high: Int, n: Int) {
 
   claim first_k<T>(line, low + 1) > 0 and first_k<T>(line, high) <= n
 
-  first_k_is_least<T>(line, low + 1, 0)
   first_k_is_least<T>(line, high, n)
   threshold_is_in_its_gap<T>(low + 1, n)
-  threshold_is_in_its_gap<T>(high, n)
-  prove line.origin + n * line.stride == value_of<T>(high) * n
 }
 
 proof fn a_lone_end_is_hit<T: Ranked>(rank: Int, n: Int) {
@@ -128,8 +111,7 @@ proof fn a_lone_end_is_hit<T: Ranked>(rank: Int, n: Int) {
 
   threshold_is_in_its_gap<T>(rank, n)
   threshold_is_in_its_gap<T>(rank + 1, n)
-  rounds_between_thresholds<T>(line.origin, n, rank)
-  hit_by<T>(line, Whole { value: 0 }, rank)
+  hit_by<T>(line, Whole { value: 0 }, rank)  // Mark 0 is the end itself.
 }
 
 // Two marks can't round to a float whose gaps are at most their spacing. They could if both were
@@ -144,23 +126,19 @@ pub proof fn one_mark_at_most<T: Ranked>(marks: Marks<T>, rank: Int) {
   spec gap = power(2, scale)
   spec d = line.denominator
   spec k = first_k<T>(line, rank)
-  line_is_sound(marks)
   first_k_is_least<T>(line, rank, k)
   first_k_is_least<T>(line, rank + 1, k + 1)
   threshold_is_in_its_gap<T>(rank, d)
   threshold_is_in_its_gap<T>(rank + 1, d)
   widest_gap_is_at_an_end<T>(marks.span.first, marks.span.last, rank - 1, scale)
   widest_gap_is_at_an_end<T>(marks.span.first, marks.span.last, rank, scale)
-  prove value_of<T>(rank) * d - value_of<T>(rank - 1) * d <= gap * d
-  prove value_of<T>(rank + 1) * d - value_of<T>(rank) * d <= gap * d
-  prove line.origin + (k + 1) * line.stride == line.origin + k * line.stride + line.stride
   if line.stride == gap * d and value_of<T>(rank + 1) * d - value_of<T>(rank) * d == gap * d {
-    prove gap_after<T>(rank) == gap
     spec first = origin_in_gaps(marks)
     spec steps = multiple_of_its_gap<T>(rank)
-    prove line.origin + k * line.stride == (first + k) * line.stride
     prove value_of<T>(rank) * d == steps * line.stride
     never_midway(first + k - steps, line.stride)
+
+    // So mark k isn't the tie below the float.
     prove 2 * (line.origin + k * line.stride) != 2 * value_of<T>(rank) * d - line.stride
   }
 }
@@ -221,12 +199,9 @@ pub proof fn first_k_is_small<T: Ranked>(marks: Marks<T>, rank: Int) {
 
   spec scale = marks.scale()
   spec d = line.denominator
-  line_is_sound(marks)
   is_few_strides<T>(rank - 1, scale, d, line.stride)
   is_few_strides<T>(rank, scale, d, line.stride)
   is_few_strides<T>(marks.span.low, scale, d, line.stride)
-  prove line.origin.abs() <= (1 << 54) * line.stride
-  threshold_is_in_its_gap<T>(rank, d)
   first_k_is_least<T>(line, rank, 1 << 56)
   first_k_is_least<T>(line, rank, -(1 << 56))
 }
@@ -240,8 +215,5 @@ proof fn is_few_strides<T: Ranked>(rank: Int, scale: Int, d: Int, stride: Int) {
   spec limit = (scale + 3) << T.fraction_bits
   values_increase<T>(rank, limit)
   values_increase<T>(-limit, rank)
-  prove magnitude_of<T>(limit) == (1 << T.fraction_bits) * power(2, scale + 2)
-  exponents_add(2, scale, 2)
   prove value_of<T>(rank).abs() <= (1 << 54) * power(2, scale)
-  prove value_of<T>(rank).abs() * d <= (1 << 54) * power(2, scale) * d
 }

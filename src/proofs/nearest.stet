@@ -12,12 +12,7 @@ proof fn leading_digits<T: Ranked>(halves: Int, length: Int, scale: Int) {
   claim scale == 0 or half_gaps >= 2 << T.fraction_bits
 
   power_of_two_is_shift(T.fraction_bits + 1)
-  power_of_two_is_shift(T.fraction_bits + 2)
   exponents_add(2, T.fraction_bits + 1, scale)
-  exponents_add(2, T.fraction_bits + 2, scale)
-  power_of_two_is_monotonic(length, T.fraction_bits + 2 + scale)
-  prove halves < (4 << T.fraction_bits) * power(2, scale)
-  prove scale == 0 or halves >= (2 << T.fraction_bits) * power(2, scale)
 }
 
 // Twice n / d is `half_gaps` times the gap, and a rest that's less than a gap.
@@ -27,10 +22,6 @@ proof fn two_divisions(n: Int, d: Int, gap: Int) {
   spec half_gaps = 2 * n / d / gap
   claim half_gaps * gap * d <= 2 * n < (half_gaps + 1) * gap * d
   claim (2 * n == half_gaps * gap * d) == (2 * n % d == 0 and 2 * n / d % gap == 0)
-
-  spec halves = 2 * n / d
-  prove 2 * n == half_gaps * gap * d + (halves % gap) * d + 2 * n % d
-  prove (halves % gap + 1) * d <= gap * d
 }
 
 proof fn overflows<T: Ranked>(n: Int, d: Int, scale: Int) {
@@ -43,10 +34,7 @@ proof fn overflows<T: Ranked>(n: Int, d: Int, scale: Int) {
   two_divisions(n, d, power(2, scale))
   power_of_two_is_monotonic(least_scale, scale)
   prove value_of<T>(T.infinite_rank) == (1 << T.fraction_bits) * power(2, least_scale)
-  prove 2 * value_of<T>(T.infinite_rank) <= 2 * n / d / power(2, scale) * power(2, scale)
-  prove value_of<T>(T.infinite_rank) * d <= n
   threshold_is_in_its_gap<T>(T.infinite_rank, d)
-  rounds_between_thresholds<T>(n, d, T.infinite_rank)
 }
 
 proof fn rounds_to_a_side<T: Ranked>(n: Int, d: Int, scale: Scale, half_gaps: Int, below: Int) {
@@ -61,12 +49,13 @@ proof fn rounds_to_a_side<T: Ranked>(n: Int, d: Int, scale: Scale, half_gaps: In
 
   spec gap = power(2, scale)
   two_divisions(n, d, gap)
-  significand_gives_value<T>(below, scale)
   significand_gives_value<T>(below + 1, scale)
   prove value_of<T>(below) == half_gaps / 2 * gap
   prove value_of<T>(below + 1) == (half_gaps / 2 + 1) * gap
   spec low = value_of<T>(below) * d
   spec high = value_of<T>(below + 1) * d
+
+  // An even count of half gaps is in the low half of the gap, and an odd one in the high half.
   prove if half_gaps % 2 == 0 {
     half_gaps * gap * d == 2 * low and (half_gaps + 1) * gap * d == low + high
   }
@@ -76,8 +65,6 @@ proof fn rounds_to_a_side<T: Ranked>(n: Int, d: Int, scale: Scale, half_gaps: In
   }
 
   threshold_is_in_its_gap<T>(below, d)
-  threshold_is_in_its_gap<T>(below + 1, d)
   threshold_is_in_its_gap<T>(below + 2, d)
   rounds_between_thresholds<T>(n, d, below)
-  rounds_between_thresholds<T>(n, d, below + 1)
 }
