@@ -139,7 +139,12 @@ test "running out along the way changes no draw, in any mode" (seed: u64) {
   interval = Interval.open(low, high)
   var rng = random.new(seed)
   bytes = rng.bytes(256)
-  for sampler in [interval.weighted(), interval.equally_likely(), interval.grid()] {
+  for sampler in [
+    interval.weighted(),
+    interval.equally_likely(),
+    interval.grid(),
+    interval.grid_by_parts(1 << 40),
+  ] {
     (draws, remaining) = draws_until_empty(sampler, bytes, bytes.size)
     expect draws_until_empty(sampler, bytes, 1) == (draws, remaining)
 

@@ -30,6 +30,12 @@ test "a run of left-over patterns is passed over, with equal chances and on a gr
   ])
 }
 
+test "a run of left-over patterns is passed over on a grid by step or by parts" {
+  interval = Interval.closed(0.1, 0.3)
+  sampler = if each(true, false) { interval.grid_by_step(1, 10) } else { interval.grid_by_parts(2) }
+  expect_patience(sampler, left_over, [("010100", 0.1), ("010110", 0.2), ("111111", 0.3)])
+}
+
 test "a run of left-over patterns is passed over in a weighted draw" {
   sampler = Interval.closed(1.0, 1.0 + 3.0 * epsilon).weighted(:up)
   expect_patience(sampler, left_over, [("010100", 1.0 + epsilon), ("111111", 1.0 + 3.0 * epsilon)])
