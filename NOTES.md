@@ -1,7 +1,15 @@
 # Notes
 
 ## Open questions about the spec
-There are none.
+1. **What if center ± radius isn't a float?** The ticket's cases all have ends that are. I took "within
+   that radius" exactly, so center 1 and radius 0.1 stops at 1.0999999999999999: the float 1.1 is
+   further from 1 than the float 0.1 allows. That differs from `closed(c - r, c + r)`, which has 1.1,
+   and by step 1/10 it leaves just 0.9 and 1. Rounding the ends as that line does would draw floats
+   outside the tolerance, and refuse the open form of 1e16 ± 0.5 though it has 1e16, against rules 1
+   and 4. Is exact what you want?
+2. **What if center ± radius is beyond the greatest float?** I stop the interval at that float, so that
+   every mode accepts it. Weighted draws and parts then cover only what's left, which isn't centered.
+   The other choice is an infinite end, which they would refuse.
 
 ## Rules that must always hold
 1. A draw is always finite, lies in my interval, and never equals an end that I excluded.
@@ -13,6 +21,8 @@ There are none.
 6. If my bits run out, I'm told so. I never get a guess, however many bits were rejected first.
 7. The points of a grid by step or by parts are exactly the permitted floats that its marks round to,
    with none added, missed or off by a digit.
+8. An interval from a center and a radius permits exactly the finite floats whose exact distance from
+   the center is at most the radius, or in the open form less than it.
 
 ## Other rules
 **Intervals and modes**
@@ -26,6 +36,16 @@ There are none.
   floats. An included end that isn't such a multiple isn't on it.
 - An interval of one float always draws it, in every mode that accepts the interval, and uses no bits.
   Its grid has no step.
+
+**Intervals from a center and a radius**
+- The first of these settles an odd request: a NaN is refused as not a number; an infinite center or a
+  radius below 0 is refused as empty, and -0 is 0; an infinite radius gives the interval from -∞ to ∞;
+  a radius of 0 gives just the center in the closed form, and is refused as empty in the open form.
+- It's an ordinary interval, whose ends are floats. If center ± radius isn't one, the closed form
+  includes the next float inward as its end, and the open form excludes the next float outward.
+  Weights and parts are measured between those ends, so the middle mark may be a little off center.
+- With a finite radius, an end beyond the finite floats is the last of them on that side, and is
+  included in both forms.
 
 **Grids with a spacing of my own**
 - By step, the marks are all the whole multiples of my fraction, which needn't be in lowest terms. By
