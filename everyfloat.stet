@@ -11,6 +11,7 @@ import ./src/marked_grid { MarkedGrid }
 import ./src/marks { Layout, Marks, line_of }
 import ./src/probability { impossible, one_in }
 import ./src/ranks { Rank, Ranked }
+import ./src/reach { last_within }
 import ./src/span { Span }
 import ./src/supply
 import ./src/weighted { Weighted }
@@ -100,6 +101,39 @@ pub fn Interval.open_closed(low: T, high: T) -> Interval<T> fails Refusal {
 // (low, high)
 pub fn Interval.open(low: T, high: T) -> Interval<T> fails Refusal {
   Interval.new(:excluded(low), :excluded(high))
+}
+
+// The floats that are at most `radius` from `center`. The distance is exact, so an end that isn't a
+// float moves inward to the next one. Only an infinite radius gives infinite ends.
+pub fn Interval.closed_around(center: T, radius: T) -> Interval<T> fails Refusal {
+  Interval<T>.around(center, radius, is_closed: true)
+}
+
+// The floats that are less than `radius` from `center`. An end that isn't a float moves outward to
+// the next one, which is excluded. If that would be infinite, the last finite float is included.
+pub fn Interval.open_around(center: T, radius: T) -> Interval<T> fails Refusal {
+  Interval<T>.around(center, radius, is_closed: false)
+}
+
+fn Interval.around(center: T, radius: T, is_closed: Bool) -> Interval<T> fails Refusal {
+  center_rank = center.rank() else fail :not_a_number
+  radius_rank = radius.rank() else fail :not_a_number
+  if center_rank.abs() == T.infinite_rank or radius_rank < 0 { fail :empty }
+  if radius_rank == T.infinite_rank { return Interval.open(T.from_rank(-radius_rank), radius) }
+
+  // The low side is the mirror image of the high one.
+  first = -last_within<T>(-center_rank, radius_rank, is_closed)
+  last = last_within<T>(center_rank, radius_rank, is_closed)
+  Interval.new(end_at<T>(first, first - 1, is_closed), end_at<T>(last, last + 1, is_closed))
+}
+
+// An end between two neighboring ranks, which permits `inside` and not `outside`.
+fn end_at<T: Ranked>(inside: Rank, outside: Rank, is_closed: Bool) -> End<T> {
+  if is_closed or outside.abs() == T.infinite_rank {
+    :included(T.from_rank(inside))
+  } else {
+    :excluded(T.from_rank(outside))
+  }
 }
 
 // Whether the interval permits `x`.
