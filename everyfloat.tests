@@ -318,3 +318,32 @@ test "grids by parts match the model, in every interval of the tiny formats" {
   expect_marked_model<Wide>(:parts(n))
   expect_marked_model<Precise>(:parts(n))
 }
+
+// Measures the distance to every float, and then takes the ends from those that are near enough.
+fn around_model(points: [Point], center: Point, radius: Point, is_closed: Bool) -> Example? {
+  within = points.filter(x => (x.value - center.value).abs() < radius.value + Int(is_closed))
+  (first, last) = ((try within.first()).rank, (try within.last()).rank)
+  margin = Int(not is_closed)
+  run = points.filter(x => first - margin <= x.rank <= last + margin)
+  Example { points: run, has_low: run[0].rank == first, has_high: run[run.size - 1].rank == last }
+}
+
+fn expect_around_model<T: Ranked + Equal>(is_closed: Bool) {
+  points = tiny_points<T>()
+  for center in points {
+    for radius in points {
+      (c, r) = (T.from_rank(center.rank), T.from_rank(radius.rank))
+      if around_model(points, center, radius, is_closed) is some(example) {
+        expect Interval<T>.around(c, r, is_closed) == interval_of<T>(example)
+      } else {
+        expect Interval<T>.around(c, r, is_closed) fails :empty
+      }
+    }
+  }
+}
+
+test "intervals match the model, for every center and radius of the tiny formats" {
+  is_closed = each(true, false)
+  expect_around_model<Wide>(is_closed)
+  expect_around_model<Precise>(is_closed)
+}

@@ -1,6 +1,7 @@
 // Intervals from a center and a radius.
 import everyfloat { Bits, Format, Interval, Sampler, Unbounded }
 import random
+import ./exact { units }
 
 const infinity = F64.infinity()
 const greatest = F64.max_value()
@@ -119,4 +120,34 @@ test "a finite radius stops at the greatest float, so weighted draws and grids a
 
   interval = around(greatest, 1.0, each(true, false))
   expect points(interval.weighted()) == [greatest] and points(interval.grid()) == [greatest]
+}
+
+fn is_within(x: F64, center: F64, radius: F64, is_closed: Bool) -> Bool {
+  if not x.is_finite() { return false }
+  order = units(x).sub(units(center)).abs().compare(units(radius))
+  order < 0 or (is_closed and order == 0)
+}
+
+// The radius's rank is any distance from the center's, so their sizes are often alike.
+fn expect_any_around<T: Format + Number>(is_closed: Bool, edit rng: random.Rng) {
+  (magnitude, other) = (1 + rng.below(T.infinite_rank - 1), 1 + rng.below(T.infinite_rank - 1))
+  center = T.from_rank(if rng.below(2) == 0 { magnitude } else { -magnitude })
+  radius = T.from_rank(magnitude + ((other - magnitude) >> rng.below(12)))
+  interval = around(center, radius, is_closed)
+  for edge in [interval.first(), interval.last()] {
+    rank = edge.rank() else panic("it's a number")
+    for x in [rank - 1, rank, rank + 1].map(r => T.from_rank(r)) {
+      expect interval.has(x) == is_within(F64(x), F64(center), F64(radius), is_closed)
+    }
+  }
+
+  for sampler in [interval.weighted(), interval.equally_likely(), interval.grid()] {
+    expect is_within(F64(sampler.draw(() => rng.next())), F64(center), F64(radius), is_closed)
+  }
+}
+
+test "it has and draws just what's within the radius, for any center" (seed: u64, is_closed: Bool) {
+  var rng = random.new(seed)
+  expect_any_around<F64>(is_closed, edit rng)
+  expect_any_around<F32>(is_closed, edit rng)
 }
