@@ -106,16 +106,22 @@ pub fn Interval.open(low: T, high: T) -> Interval<T> fails Refusal {
 // The floats that are at most `radius` from `center`. The distance is exact, so an end that isn't a
 // float moves inward to the next one. Only an infinite radius gives infinite ends.
 pub fn Interval.closed_around(center: T, radius: T) -> Interval<T> fails Refusal {
+  claim if succeeds { result.has(center) }
+
   Interval<T>.around(center, radius, is_closed: true)
 }
 
 // The floats that are less than `radius` from `center`. An end that isn't a float moves outward to
 // the next one, which is excluded. If that would be infinite, the last finite float is included.
 pub fn Interval.open_around(center: T, radius: T) -> Interval<T> fails Refusal {
+  claim if succeeds { result.has(center) }
+
   Interval<T>.around(center, radius, is_closed: false)
 }
 
 fn Interval.around(center: T, radius: T, is_closed: Bool) -> Interval<T> fails Refusal {
+  claim if succeeds { result.has(center) }
+
   center_rank = center.rank() else fail :not_a_number
   radius_rank = radius.rank() else fail :not_a_number
   if center_rank.abs() == T.infinite_rank or radius_rank < 0 { fail :empty }
@@ -124,16 +130,12 @@ fn Interval.around(center: T, radius: T, is_closed: Bool) -> Interval<T> fails R
   // The low side is the mirror image of the high one.
   first = -last_within<T>(-center_rank, radius_rank, is_closed)
   last = last_within<T>(center_rank, radius_rank, is_closed)
-  Interval.new(end_at<T>(first, first - 1, is_closed), end_at<T>(last, last + 1, is_closed))
-}
+  if first > last { fail :empty }
 
-// An end between two neighboring ranks, which permits `inside` and not `outside`.
-fn end_at<T: Ranked>(inside: Rank, outside: Rank, is_closed: Bool) -> End<T> {
-  if is_closed or outside.abs() == T.infinite_rank {
-    :included(T.from_rank(inside))
-  } else {
-    :excluded(T.from_rank(outside))
-  }
+  // An open end is the next float outward, if there's a finite one.
+  low = if is_closed or first == 1 - T.infinite_rank { first } else { first - 1 }
+  high = if is_closed or last == T.infinite_rank - 1 { last } else { last + 1 }
+  Interval { span: Span { low, high, first, last } }
 }
 
 // Whether the interval permits `x`.

@@ -10,7 +10,7 @@ import ./src/marks { Layout }
 import ./src/ranks { Ranked }
 import ./src/rounding { rounds_to }
 import ./src/shares { Reals, all_shares, share, shares_make_the_whole, whole }
-import ./src/values { gap_after, value_of }
+import ./src/values { gap_after, value_of, values_increase }
 
 spec fn float_at<T: Ranked + Number>(end: End<T>) -> T {
   match end {
@@ -251,6 +251,99 @@ pub proof fn one_is_worth_one() {
   claim one<F64>() == worth(F64(1.0)) and one<F32>() == worth(F32(1.0))
 }
 
+fn around<T: Ranked + Number>(center: T, radius: T, is_closed: Bool) -> Interval<T> fails Refusal {
+  claim never panics
+
+  // It's refused for the first reason that applies, and for no other.
+  claim if F64(center).is_nan() or F64(radius).is_nan() {
+    fails :not_a_number
+  } else if not F64(center).is_finite() or F64(radius) < 0.0 {
+    fails :empty
+  } else if F64(radius) == 0.0 and not is_closed {
+    fails :empty
+  } else {
+    succeeds
+  }
+
+  if is_closed {
+    Interval.closed_around(center, radius)
+  } else {
+    Interval.open_around(center, radius)
+  }
+}
+
+// It has just the finite floats that are within the radius, by their exact values.
+fn around_has<T: Ranked + Number>(center: T, radius: T, is_closed: Bool, x: T) -> Bool {
+  spec distance = (worth(x) - worth(center)).abs()
+  spec is_near = distance < worth(radius) or (is_closed and distance == worth(radius))
+  claim if succeeds {
+    result == (F64(x).is_finite() and (is_near or not F64(radius).is_finite()))
+  }
+
+  interval = around(center, radius, is_closed)
+  proof same_order<T>(rank_of(x), rank_of(interval.first()))
+  proof same_order<T>(rank_of(x), rank_of(interval.first()) - 1)
+  proof same_order<T>(rank_of(x), rank_of(interval.last()))
+  proof same_order<T>(rank_of(x), rank_of(interval.last()) + 1)
+  interval.has(x)
+}
+
+proof fn same_order<T: Ranked>(a: Int, b: Int) {
+  claim (a < b) == (value_of<T>(a) < value_of<T>(b))
+  claim (a == b) == (value_of<T>(a) == value_of<T>(b))
+
+  values_increase<T>(min(a, b), max(a, b))
+}
+
+// It's the interval that `new` makes from these ends, so all the other claims hold for it too. They
+// are infinite only if the radius is.
+fn around_is_ordinary<T: Ranked + Number>(center: T, radius: T, is_closed: Bool) -> Bool {
+  claim if succeeds { result }
+
+  interval = around(center, radius, is_closed)
+  (first, last) = (interval.first(), interval.last())
+  below = T.from_rank((first.rank() else return false) - 1)
+  above = T.from_rank((last.rank() else return false) + 1)
+  (low, high): (End<T>, End<T>) = if not F64(radius).is_finite() {
+    (:included(T.from_rank(-T.infinite_rank)), :included(T.from_rank(T.infinite_rank)))
+  } else {
+    (
+      if is_closed or not F64(below).is_finite() { :included(first) } else { :excluded(below) },
+      if is_closed or not F64(above).is_finite() { :included(last) } else { :excluded(above) },
+    )
+  }
+
+  interval == (Interval.new(low, high) catch _ { return false })
+}
+
+// If center - radius and center + radius are floats, it's the interval with those two ends.
+fn around_has_exact_ends<T: Ranked + Number>(
+  center: T,
+  radius: T,
+  is_closed: Bool,
+  low: T,
+  high: T,
+) -> Interval<T> {
+  spec are_finite = F64(radius).is_finite() and F64(low).is_finite() and F64(high).is_finite()
+  spec are_exact =
+    worth(low) == worth(center) - worth(radius) and worth(high) == worth(center) + worth(radius)
+
+  claim if succeeds and are_finite and are_exact {
+    if is_closed {
+      Interval.closed(low, high) returns interval and result == interval
+    } else {
+      Interval.open(low, high) returns interval and result == interval
+    }
+  }
+
+  interval = around(center, radius, is_closed)
+  proof same_order<T>(rank_of(low), rank_of(interval.first()))
+  proof same_order<T>(rank_of(low), rank_of(interval.first()) - 1)
+  proof same_order<T>(rank_of(high), rank_of(interval.last()))
+  proof same_order<T>(rank_of(high), rank_of(interval.last()) + 1)
+  interval
+}
+
 // A grid's step is the widest gap between two neighboring permitted floats.
 fn grid_step<T: Ranked + Number>(interval: Interval<T>, x: T) -> T? {
   spec first = rank_of(interval.first())
@@ -474,4 +567,20 @@ pub fn for_f32(
   edit bits: Bits,
 ) {
   for_format(low, high, x, mode, layout, i, j, edit bits)
+}
+
+fn around_for_format<T: Ranked + Number>(center: T, radius: T, is_closed: Bool, x: T, y: T) {
+  claim never panics
+
+  _ = around_has(center, radius, is_closed, x)
+  _ = around_is_ordinary(center, radius, is_closed)
+  _ = around_has_exact_ends(center, radius, is_closed, x, y)
+}
+
+pub fn around_for_f64(center: F64, radius: F64, is_closed: Bool, x: F64, y: F64) {
+  around_for_format(center, radius, is_closed, x, y)
+}
+
+pub fn around_for_f32(center: F32, radius: F32, is_closed: Bool, x: F32, y: F32) {
+  around_for_format(center, radius, is_closed, x, y)
 }

@@ -3,15 +3,31 @@
 import big { Nat }
 import ./nearest { nearest_rank }
 import ./ranks { Rank, Ranked }
+import ./rounding { rounds_between_thresholds, threshold_is_in_its_gap }
 import ./spacing { exact_value }
+import ./values { value_of, values_increase }
 
 // The rank of the greatest finite float that's below center + radius, or equal to it if
 // `is_closed`.
 pub fn last_within<T: Ranked>(center: Rank, radius: Rank, is_closed: Bool) -> Int {
   require center.abs() < T.infinite_rank, 0 <= radius < T.infinite_rank
 
+  spec limit = value_of<T>(center) + value_of<T>(radius) + Int(is_closed)
+  claim if radius == 0 and not is_closed { result == center - 1 } else { result >= center }
+  claim result < T.infinite_rank
+  claim value_of<T>(result) < limit
+  claim result == T.infinite_rank - 1 or limit <= value_of<T>(result + 1)
+
   end = exact_value<T>(center).add(exact_value<T>(radius))
   nearest = nearest_rank<T>(end, Nat.from_u64(1))
+  proof rounds_between_thresholds<T>(end.value(), 1, nearest)
+  proof threshold_is_in_its_gap<T>(nearest, 1)
+  proof threshold_is_in_its_gap<T>(nearest + 1, 1)
+  proof values_increase<T>(0, radius)
+  proof values_increase<T>(min(center, nearest), center)
+  proof values_increase<T>(min(center, nearest + 1), center)
+  proof values_increase<T>(center, max(center, nearest))
+  proof values_increase<T>(center, max(center, nearest - 1))
   order = exact_value<T>(nearest).compare(end)
   is_within = order < 0 or (order == 0 and is_closed)
   min(if is_within { nearest } else { nearest - 1 }, T.infinite_rank - 1)
