@@ -10,7 +10,7 @@ import ./src/marks { Layout }
 import ./src/ranks { Ranked }
 import ./src/rounding { rounds_to }
 import ./src/shares { Reals, all_shares, share, shares_make_the_whole, whole }
-import ./src/values { gap_after, value_of, values_increase }
+import ./src/values { gap_after, same_order, value_of }
 
 spec fn float_at<T: Ranked + Number>(end: End<T>) -> T {
   match end {
@@ -281,18 +281,13 @@ fn around_has<T: Ranked + Number>(center: T, radius: T, is_closed: Bool, x: T) -
   }
 
   interval = around(center, radius, is_closed)
+
+  // The floats on both sides of each end settle all the others.
   proof same_order<T>(rank_of(x), rank_of(interval.first()))
   proof same_order<T>(rank_of(x), rank_of(interval.first()) - 1)
   proof same_order<T>(rank_of(x), rank_of(interval.last()))
   proof same_order<T>(rank_of(x), rank_of(interval.last()) + 1)
   interval.has(x)
-}
-
-proof fn same_order<T: Ranked>(a: Int, b: Int) {
-  claim (a < b) == (value_of<T>(a) < value_of<T>(b))
-  claim (a == b) == (value_of<T>(a) == value_of<T>(b))
-
-  values_increase<T>(min(a, b), max(a, b))
 }
 
 // It's the interval that `new` makes from these ends, so all the other claims hold for it too. They
@@ -337,6 +332,8 @@ fn around_has_exact_ends<T: Ranked + Number>(
   }
 
   interval = around(center, radius, is_closed)
+
+  // Each end is the outermost permitted float, or the next one.
   proof same_order<T>(rank_of(low), rank_of(interval.first()))
   proof same_order<T>(rank_of(low), rank_of(interval.first()) - 1)
   proof same_order<T>(rank_of(high), rank_of(interval.last()))

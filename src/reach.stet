@@ -5,7 +5,7 @@ import ./nearest { nearest_rank }
 import ./ranks { Rank, Ranked }
 import ./rounding { rounds_between_thresholds, threshold_is_in_its_gap }
 import ./spacing { exact_value }
-import ./values { value_of, values_increase }
+import ./values { same_order, value_of }
 
 // The rank of the greatest finite float that's below center + radius, or equal to it if
 // `is_closed`.
@@ -20,15 +20,18 @@ pub fn last_within<T: Ranked>(center: Rank, radius: Rank, is_closed: Bool) -> In
 
   end = exact_value<T>(center).add(exact_value<T>(radius))
   nearest = nearest_rank<T>(end, Nat.from_u64(1))
+  order = exact_value<T>(nearest).compare(end)
+  is_within = order < 0 or (order == 0 and is_closed)
+  last = min(if is_within { nearest } else { nearest - 1 }, T.infinite_rank - 1)
+
+  // The end is between the neighbors of the float that it rounds to.
   proof rounds_between_thresholds<T>(end.value(), 1, nearest)
   proof threshold_is_in_its_gap<T>(nearest, 1)
   proof threshold_is_in_its_gap<T>(nearest + 1, 1)
-  proof values_increase<T>(0, radius)
-  proof values_increase<T>(min(center, nearest), center)
-  proof values_increase<T>(min(center, nearest + 1), center)
-  proof values_increase<T>(center, max(center, nearest))
-  proof values_increase<T>(center, max(center, nearest - 1))
-  order = exact_value<T>(nearest).compare(end)
-  is_within = order < 0 or (order == 0 and is_closed)
-  min(if is_within { nearest } else { nearest - 1 }, T.infinite_rank - 1)
+
+  // The center is no higher than the end, so it's within reach unless it's an excluded end.
+  proof same_order<T>(0, radius)
+  proof same_order<T>(last, center)
+  proof same_order<T>(center, last + 1)
+  last
 }

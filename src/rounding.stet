@@ -65,5 +65,5 @@ pub proof fn rounding_is_symmetric<T: Ranked>(n: Int, d: Int, rank: Int) {
 
   // The two neighbors change places.
   prove beats<T>(-n, d, -rank, -rank - 1) == beats<T>(n, d, rank, rank + 1)
-  prove beats<T>(-n, d, -rank, -rank + 1) == beats<T>(n, d, rank, rank - 1)
+  prove beats<T>(-n, d, -rank, -rank + 1) == beats<T>(n, d, rank, rank - 1)  // And vice versa.
 }

@@ -38,3 +38,11 @@ pub proof fn values_increase<T: Ranked>(low: Int, high: Int) {
     gaps_double<T>(high - 1)  // The last gap is a power of two, so it's at least 1.
   }
 }
+
+// So ranks compare as values do.
+pub proof fn same_order<T: Ranked>(a: Int, b: Int) {
+  claim (a < b) == (value_of<T>(a) < value_of<T>(b))
+  claim (a == b) == (value_of<T>(a) == value_of<T>(b))
+
+  values_increase<T>(min(a, b), max(a, b))
+}

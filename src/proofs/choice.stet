@@ -20,6 +20,8 @@ pub proof fn choices_are_equally_likely(choice: Choice, index: u64, pattern: u64
   prove fraction == pattern * scale
   scaled_division(product, patterns, scale)
   prove choice.largest_remainder == (patterns - patterns % choice.count) * scale - 1
+
+  // The code's test for an accepted pattern is this one, scaled up to a word.
   prove (fraction *% choice.count <= choice.largest_remainder)
     == (product % patterns < share * choice.count)
   accepted_run(patterns, choice.count, index, pattern)

@@ -128,14 +128,12 @@ pub proof fn one_mark_at_most<T: Ranked>(marks: Marks<T>, rank: Int) {
   spec k = first_k<T>(line, rank)
   first_k_is_least<T>(line, rank, k)
   first_k_is_least<T>(line, rank + 1, k + 1)
-  threshold_is_in_its_gap<T>(rank, d)
   threshold_is_in_its_gap<T>(rank + 1, d)
   widest_gap_is_at_an_end<T>(marks.span.first, marks.span.last, rank - 1, scale)
   widest_gap_is_at_an_end<T>(marks.span.first, marks.span.last, rank, scale)
   if line.stride == gap * d and value_of<T>(rank + 1) * d - value_of<T>(rank) * d == gap * d {
     spec first = origin_in_gaps(marks)
     spec steps = multiple_of_its_gap<T>(rank)
-    prove value_of<T>(rank) * d == steps * line.stride
     never_midway(first + k - steps, line.stride)
 
     // So mark k isn't the tie below the float.

@@ -34,7 +34,6 @@ proof fn overflows<T: Ranked>(n: Int, d: Int, scale: Int) {
   two_divisions(n, d, power(2, scale))
   power_of_two_is_monotonic(least_scale, scale)
   prove value_of<T>(T.infinite_rank) == (1 << T.fraction_bits) * power(2, least_scale)
-  threshold_is_in_its_gap<T>(T.infinite_rank, d)
 }
 
 proof fn rounds_to_a_side<T: Ranked>(n: Int, d: Int, scale: Scale, half_gaps: Int, below: Int) {
@@ -66,5 +65,5 @@ proof fn rounds_to_a_side<T: Ranked>(n: Int, d: Int, scale: Scale, half_gaps: In
 
   threshold_is_in_its_gap<T>(below, d)
   threshold_is_in_its_gap<T>(below + 2, d)
-  rounds_between_thresholds<T>(n, d, below)
+  rounds_between_thresholds<T>(n, d, below)  // So the half that it's in settles the side.
 }
