@@ -57,6 +57,11 @@ fn main() {
     fresh.draw(() => rng.next())
   })
 
+  time("a new center for each draw", 1_000_000, () => {
+    fresh = (Interval.open_around(rng.float(), 0.1).weighted()) catch _ { panic("it isn't empty") }
+    fresh.draw(() => rng.next())
+  })
+
   time("probability, all finite", 10_000, () => {
     sampler.probability(F64.from_bits(rng.next())).nearest_float()
   })
