@@ -26,3 +26,20 @@ Each follows NOTES.md as it's written, so I don't count it as a bug. The first t
 I read each sentence of the README's list against its claims, and ran no proofs. Two could mislead, so I've corrected them there.
 - "A draw is never a guess" was said of every mode. For a weighted draw, the claims would allow returning the interval's first float in place of rejecting an excluded end. Only tests rule that out.
 - The list was said to hold for every shorthand, without saying which ends it means. For a center and a radius, the claims on excluded ends, weights and parts are about the moved ends, as in gaps 1 to 3.
+
+## 2027-01-07, a second review, at 409d60e
+**I found no bug.** There are four more gaps for the owner to decide on, below.
+
+### What I tried
+The first review's model followed the package's order of reading bits. So I checked the weights without one, and then tried other ways to build and call the package.
+- I walked every sequence of bits that a weighted attempt can read, calling src/weighted.stet directly, and compared the floats' total chances with their gaps by a checksum. They matched in nine wide F32 intervals, such as [0, 1), (-1, 1) and [-2^127, 2^127], which took 18 billion sequences. They also matched in 49,116 short F64 intervals: around zero and each normal power of two of either sign, with every rounding and every kind of end.
+- 40,000 generated requests, in both formats and every mode, gave the same refusals, draws and reports in optimized, development, JavaScript and Wasm builds.
+- Samplers that were made as constants drew the same at build time as at run time. Eight tasks that shared a sampler drew what they did one after another.
+- A supply of 200 MB gave the same 26 million draws when added whole or in pieces of 65,536, 9 or 1 bytes, in 0.6 to 2.3 s. Topping up a 50 MB supply after each draw was as quick.
+- A program that adds the package can be released, and one can prove `claim never panics` over its calls in every mode.
+
+### For the owner to decide, worst first
+1. **A generator of fewer than 64 bits gives wrong draws without warning.** The README asks for 64, but a closure that returns a `u32` compiles, since it's widened. With `draw(() => u32.wrap(rng.next()))`, the greatest of a million weighted draws from [0, 1) was 2.3e-10. With 63 bits, it was below 0.5. Should the README say what happens, and that narrower sources belong in a supply?
+2. **A copied supply gives the same draws twice.** After `var a = Job { bits }, b = Job { bits }`, drawing from `a.bits` and from `b.bits` both gave 1.6563433791932562, and `stet check` said nothing. That's how Stet's values work, and it's useful for a replay, but the README doesn't mention it. Should `Bits` be impossible to copy by accident?
+3. **A program under `must not panic` can't be released with this package.** `stet release` rejects `Interval.closed_open(0.0, 1.0).weighted().draw(…)` with "`weighted` may panic", though the README says that it's proved not to. `stet prove` says the same of `open_around`, the grids, `draw_from`, `probability`, `at` and `step`. I saw no panic. `must only panic explicitly` and `claim never panics` both pass. Should it be supported, or the README name those two?
+4. **In JavaScript, a million draws of cents take about 10 s.** NOTES.md says under a second in an optimized build, which I take to mean a native one. `Interval.closed(0.0, 1e6).grid_by_step(1, 100)` took 9.5 s from `stet release --lib js`, and 0.4 s as Wasm. Does that limit need to hold in JavaScript?
