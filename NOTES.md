@@ -1,16 +1,5 @@
 # Notes
 
-## Open questions about the spec
-1. **What if center ± radius isn't a float?** The ticket's cases all have ends that are. I took "within
-   that radius" exactly, so center 1 and radius 0.1 stops at 1.0999999999999999: the float 1.1 is
-   further from 1 than the float 0.1 allows. That differs from `closed(c - r, c + r)`, which has 1.1,
-   and by step 1/10 it leaves just 0.9 and 1. Rounding the ends as that line does would draw floats
-   outside the tolerance, and refuse the open form of 1e16 ± 0.5 though it has 1e16, against rules 1
-   and 4. Is exact what you want?
-2. **What if center ± radius is beyond the greatest float?** I stop the interval at that float, so that
-   every mode accepts it. Weighted draws and parts then cover only what's left, which isn't centered.
-   The other choice is an infinite end, which they would refuse.
-
 ## Rules that must always hold
 1. A draw is always finite, lies in my interval, and never equals an end that I excluded.
 2. Each float comes up exactly as often as its mode says: as often as a uniform real number rounds to
@@ -44,8 +33,10 @@
 - It's an ordinary interval, whose ends are floats. If center ± radius isn't one, the closed form
   includes the next float inward as its end, and the open form excludes the next float outward.
   Weights and parts are measured between those ends, so the middle mark may be a little off center.
+- The distance is exact, even where that surprises someone who thinks in decimals: the closed form
+  can lack a decimal end, and the open form can have one.
 - With a finite radius, an end beyond the finite floats is the last of them on that side, and is
-  included in both forms.
+  included in both forms. Weights and parts then cover what's left, which isn't centered.
 
 **Grids with a spacing of my own**
 - By step, the marks are all the whole multiples of my fraction, which needn't be in lowest terms. By
@@ -57,8 +48,8 @@
   of which an interval of one float has none; it has no point.
 - Its step is the float nearest to the exact spacing, or none if that's infinite or there's only one
   point. A grid of one point uses no bits.
-- No call walks through the points or stores them. In an optimized build, a million draws of cents
-  from [0, 1,000,000] take under a second.
+- No call walks through the points or stores them. In an optimized native build, a million draws of
+  cents from [0, 1,000,000] take under a second. Other kinds of build have no limit.
 
 **What a sampler reports**
 - Every sampler gives the float at a position among those that it can draw, counting from 0 in
@@ -69,10 +60,11 @@
 **Bits**
 - Bits are read from the highest of each word or byte down. `draw` drops what's left of its last word,
   and `draw_from` keeps it for the next draw.
-- A draw never gives up on rejected bits, so a generator that's stuck can hang it.
+- A draw never gives up on rejected bits, so a source that's stuck can hang or slow it.
 - A draw that runs out uses up nothing, not even the attempts that it rejected.
 - Only a draw from a supply can carry on after a failure. After its generator fails, `draw` starts
   afresh.
+- A copy of a supply gives the same draws as the original.
 
 **Formats**
 - `Format` is public so that callers can write code for both F64 and F32. Other formats aren't

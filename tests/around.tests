@@ -107,6 +107,15 @@ test "an end that isn't a float moves inward if it's included, and outward if it
   expect Interval.open_around(1.0, 0.1).grid_by_parts(4).count() == 3
 }
 
+test "the closed form can lack a decimal end, and the open form can have one" {
+  expect points(Interval.closed_around(10.0, 0.3).grid_by_step(1, 10))
+    == [9.8, 9.9, 10.0, 10.1, 10.2]
+
+  expect Interval.closed(9.7, 10.3).grid_by_step(1, 10).count() == 7
+  expect points(Interval.open_around(5.0, 0.1).grid_by_step(1, 10)) == [4.9, 5.0, 5.1]
+  expect points(Interval.open(4.9, 5.1).grid_by_step(1, 10)) == [5.0]
+}
+
 test "a radius that's less than a gap has just the center, in both forms" {
   interval = around(1e16, each(5e-324, 0.5, 1.5), each(true, false))
   expect points(interval.weighted()) == [1e16]

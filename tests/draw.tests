@@ -68,6 +68,14 @@ test "a draw uses up only the bits that it reads, and none if there are too few"
   expect "{OutOfBits {}}" == "there aren't enough bits left to finish the draw"
 }
 
+test "a copy of a supply gives the same draw as the original" {
+  sampler = Interval<F32>.closed_open(1.0, 2.0).weighted(:down)
+  var bits = Bits.new([0x80, 0x00, 0x00, 0x00])
+  var twin = copy bits
+  expect sampler.draw_from(edit bits) == 1.5 and bits.remaining() == 9
+  expect sampler.draw_from(edit twin) == 1.5 and twin.remaining() == 9
+}
+
 test "known chances in the unit interval" {
   closed = Interval.closed(0.0, 1.0).weighted()
   expect "{closed.probability(1.0)}" == "1/{1 << 54}"
