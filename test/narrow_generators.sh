@@ -1,23 +1,45 @@
 #!/bin/sh
-# A program can't draw from a generator whose words are narrower than 64 bits.
+# A draw builds just if its generator's words are 64 bits wide. That's tried for each type of word,
+# in each format and mode, and with each way to pass a generator.
 . test/support/user_project.sh
 
-# Builds a program that draws from the sampler $1, with a generator whose one word is $2.
-build() {
-  cat > src/main.stet <<END
+# Writes a program whose generators return the type $1. It has one draw on each line.
+write_program() {
+  cat <<END
 import local/everyfloat { Interval }
 
-fn main() { Console.print("{$1.draw(() => $2)}") }
+type Word = $1
+
+data Unplugged {}
+data Device { next: fn() -> Word }
+
+fn word() -> Word { 1 }
+fn word_if(is_plugged: Bool) -> Word { if is_plugged { 1 } else { fail Unplugged {} } }
+
+fn main() {
+  device = Device { next: word }
 END
-  stet build --dev > log 2>&1
+  for format in F64 F32; do
+    for mode in 'weighted()' 'weighted(:down)' 'weighted(:up)' 'equally_likely()' 'grid()' \
+      'grid_by_step(1, 1)' 'grid_by_parts(5)'; do
+      for generator in 'word' '() => word()' '() => word_if(true)' 'device.next'; do
+        echo "  _ = Interval<$format>.closed(1.0, 6.0).$mode.draw($generator)"
+      done
+    done
+  done
+  echo "}"
 }
 
-die='Interval.closed(1.0, 6.0).grid_by_step(1, 1)'
-build "$die" 'u64(0xffff_ffff_ffff_ffff)' || fail "$(cat log)"
-for word in 'u32(0xffff_ffff)' 'u16(0xffff)' 'u8(0xff)'; do
-  if build "$die" "$word"; then fail "the die builds with $word, and rolls $(tmp/main)"; fi
+for word in 'u64' 'u64 where it > 0'; do
+  write_program "$word" > src/main.stet
+  stet build --dev > log 2>&1 || fail "$word is refused: $(cat log)"
 done
 
-if build 'Interval<F32>.closed_open(1.0, 2.0).weighted(:down)' 'u32(0x8000_0000)'; then
-  fail "an F32 draw builds with a 32-bit word, and gives $(tmp/main)"
-fi
+for word in u8 u16 u32 i8 i16 i32 'u32 where it > 0' 'Int where 0 <= it < 1 << 32'; do
+  write_program "$word" > src/main.stet
+  if stet build --dev -v > log 2>&1; then fail "every draw from $word builds"; fi
+  for line in $(grep -n '\.draw(' src/main.stet | cut -d : -f 1); do
+    grep -q "^src/main.stet:$line:[0-9]*: error" log ||
+      fail "this draw from $word isn't refused: $(sed -n "${line}p" src/main.stet)"
+  done
+done
