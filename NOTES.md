@@ -12,6 +12,8 @@
    with none added, missed or off by a digit.
 8. An interval from a center and a radius permits exactly the finite floats whose exact distance from
    the center is at most the radius, or in the open form less than it.
+9. I can't get a draw from a generator whose words are narrower than 64 bits. Such a program is
+   refused when it's built.
 
 ## Other rules
 **Intervals and modes**

@@ -240,15 +240,32 @@ pub type Sampler<T: Ranked> { pub readonly interval: Interval<T>, mode: Mode<T> 
 
 type Mode<T: Ranked> = weighted(Weighted<T>) | equal(Choice) | grid(Grid<T>) | marked(MarkedGrid<T>)
 
-// Draws a float, with bits from a generator that returns 64 random bits at each call. Most draws
-// call it once, and the bits that are left over are dropped. If it fails, so does the draw, and
-// drawing again favors the results that need fewer words. `draw_from` can carry on without that.
-pub fn Sampler.draw<T: Ranked, E>(self, next_word: fn() -> u64 fails E) -> T fails E {
+// What a generator may return, which is only a u64. If `draw` asked for that type itself, a
+// narrower word would be widened to it, with zeros in the bits that are read first. This is
+// private, so that no other type can be given a line.
+trait Word: Plain { whole(self) -> u64 uses nothing }
+
+pub u64 is Word {
+  fn whole(self) -> u64 { self }
+}
+
+// A closure that only fails has no type of word. With this in `draw`'s signature, it's a u64.
+type DefaultWord<W = u64> { word: W }
+
+// Draws a float, with bits from a generator that returns a u64 of 64 random bits at each call. One
+// that returns a narrower type doesn't compile. Most draws call it once, and the bits that are left
+// over are dropped. If it fails, so does the draw, and drawing again favors the results that need
+// fewer words. `draw_from` can carry on without that. Leave out `_default`.
+pub fn Sampler.draw<T: Ranked, W: Word, E>(
+  self,
+  next_word: fn() -> W fails E,
+  _default: DefaultWord<W>? = none,
+) -> T fails E {
   claim if succeeds { @interval.has(result) and @may_draw(result) }
   claim if succeeds { was_accepted(result) }
 
   var reader = WordReader.new()
-  @draw_bits(width => reader.read(width, next_word))
+  @draw_bits(width => reader.read(width, () => next_word().whole()))
 }
 
 // Draws a float from a limited supply of bits, and uses up only those that it reads. If there are

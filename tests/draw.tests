@@ -5,7 +5,7 @@ const infinity = F64.infinity()
 
 test "the lowest and highest bits draw the least and greatest floats" {
   sampler = Interval.closed(-infinity, infinity).equally_likely()
-  expect sampler.draw(() => 0) == F64.min_value()
+  expect sampler.draw(() => u64(0)) == F64.min_value()
   expect sampler.draw(() => u64.max_value()) == F64.max_value()
 }
 
@@ -19,7 +19,7 @@ test "zero is as likely as its neighbors, and is drawn as +0" {
 
 test "an F32 zero is drawn as +0 too" {
   expect Interval<F32>.closed(-0.0, -0.0).weighted().draw(unplugged).bits() == 0
-  expect Interval<F32>.closed(-1.0, 1.0).grid().draw(() => 1 << 63).bits() == 0
+  expect Interval<F32>.closed(-1.0, 1.0).grid().draw(() => u64(1) << 63).bits() == 0
 }
 
 data Unplugged {}
@@ -28,6 +28,24 @@ fn unplugged() -> u64 { fail Unplugged {} }
 
 test "a generator's failure is the draw's" {
   expect Interval.closed(0.0, 1.0).equally_likely().draw(unplugged) fails Unplugged {}
+}
+
+test "a die rolls by a word's highest bits, or fails as its generator does" {
+  die = Interval.closed(1.0, 6.0).grid_by_step(1, 1)
+  expect die.draw(() => u64(0)) == 1.0
+  expect die.draw(() => u64(0x8000_0000_0000_0000)) == 4.0
+  expect die.draw(() => u64.max_value()) == 6.0
+  expect die.draw(unplugged) fails Unplugged {}
+  expect die.draw(() => fail Unplugged {}) fails Unplugged {}
+}
+
+test "a narrow generator's words can be joined, or put in a supply" {
+  sampler = Interval<F32>.closed_open(1.0, 2.0).weighted(:down)
+  (high, low) = (u32(0x8000_0000), u32(0))
+  expect sampler.draw(() => (u64(high) << 32) | u64(low)) == 1.5
+
+  var bits = Bits.new(high.be_bytes())
+  expect sampler.draw_from(edit bits) == 1.5
 }
 
 fn next_of(edit words: List<u64>) -> u64 {

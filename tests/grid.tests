@@ -12,9 +12,9 @@ test "the grid on [0, 1) is the usual one" (word: u64) {
 test "a grid spans a range that's too wide to subtract" {
   grid = Interval.closed(F64.min_value(), F64.max_value()).grid()
   expect grid.count() == (1 << 54) - 1 and grid.step() == F64(1.0).ldexp(971)
-  expect grid.draw(() => 0) == F64.min_value()
+  expect grid.draw(() => u64(0)) == F64.min_value()
   expect grid.draw(() => u64.max_value()) == F64.max_value()
-  expect grid.draw(() => 1 << 63).bits() == 0
+  expect grid.draw(() => u64(1) << 63).bits() == 0
 }
 
 test "only a grid of several points has a step" {
@@ -37,7 +37,7 @@ fn expect_even<T: Format + Number>(a: T, b: T, edit rng: random.Rng) {
   lowest = if 0.0 < low < step { 1.0 } else { (low / step).ceil() }
   highest = if -step < high < 0.0 { -1.0 } else { (high / step).floor() }
   expect grid.count() == u64(Int(highest) - Int(lowest) + 1)
-  expect F64(grid.draw(() => 0)) == lowest * step
+  expect F64(grid.draw(() => u64(0))) == lowest * step
   expect F64(grid.draw(() => u64.max_value())) == highest * step
 
   x = grid.draw(() => rng.next())

@@ -119,7 +119,7 @@ test "a negative mark that rounds to zero is +0" {
 test "a grid of 2^53 parts is as practical as any" {
   grid = Interval.closed_open(0.0, 1.0).grid_by_parts(1 << 53)
   expect grid.count() == 1 << 53 and grid.at((1 << 53) - 1) == 1.0 - F64.epsilon() / 2.0
-  expect "{grid.probability(0.75)}" == "1/{1 << 53}" and grid.draw(() => 1 << 63) == 0.5
+  expect "{grid.probability(0.75)}" == "1/{1 << 53}" and grid.draw(() => u64(1) << 63) == 0.5
   expect Interval.closed_open(0.0, 1.0)
     .grid_by_parts(each(u64((1 << 53) + 1), u64.max_value())) fails :too_fine
 }

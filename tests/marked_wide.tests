@@ -62,7 +62,7 @@ fn expect_model<T: Format + Number>(grid: Sampler<T>, model: Model, edit rng: ra
     }
   }
 
-  expect grid.draw(() => 0) == grid.at(0)
+  expect grid.draw(() => u64(0)) == grid.at(0)
   expect not grid.probability(grid.draw(() => rng.next())).is_zero()
   if count == 1 { expect grid.step() is none }
   if count > 2 {
