@@ -70,4 +70,4 @@
 
 **Formats**
 - `Format` is public so that callers can write code for both F64 and F32. Other formats aren't
-  supported, and nor is calling its members, such as `from_rank`, which doesn't check its argument.
+  supported, and nor is calling its members, such as `from_rank`.

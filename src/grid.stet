@@ -116,7 +116,7 @@ pub fn Grid.step(self) -> Rank {
 
 // Whether a permitted float is a point of the grid.
 pub fn Grid.has(self, rank: Rank) -> Bool {
-  require rank.abs() < T.infinite_rank
+  require -T.infinite_rank < rank < T.infinite_rank
 
   claim if @span.has(rank) { result == @is_point(rank) } by {
     // Both sides of the comparison are exact divisions.

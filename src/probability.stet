@@ -70,7 +70,9 @@ spec fn gcd(a: Int, b: Int) -> Int {
 }
 
 fn divided(n: Nat, divisor: Nat) -> Nat {
-  division = n.long_div_rem(divisor) else panic("a divisor of a positive number isn't 0")
+  require not divisor.is_zero()
+
+  division = n.long_div_rem(divisor) else panic("the divisor isn't 0")
   division.quotient
 }
 

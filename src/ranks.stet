@@ -17,6 +17,7 @@ pub trait Ranked: Plain {
   // Returns none for a NaN.
   rank(self) -> Rank? uses nothing
   from_rank(rank: Rank) -> Self uses nothing
+    require -Self.infinite_rank <= rank <= Self.infinite_rank
 }
 
 pub F64 is Ranked {
@@ -47,7 +48,7 @@ pub F32 is Ranked {
   }
 
   fn from_rank(rank: Rank) -> F32 {
-    claim if rank.abs() <= F32.infinite_rank { result.rank() == rank }
+    claim result.rank() == rank
 
     F32.from_bits((u32(rank < 0) << 31) | u32(rank.abs()))
   }

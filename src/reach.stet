@@ -10,7 +10,7 @@ import ./values { same_order, value_of }
 // The rank of the greatest finite float that's below center + radius, or equal to it if
 // `is_closed`.
 pub fn last_within<T: Ranked>(center: Rank, radius: Rank, is_closed: Bool) -> Int {
-  require center.abs() < T.infinite_rank, 0 <= radius < T.infinite_rank
+  require -T.infinite_rank < center < T.infinite_rank, 0 <= radius < T.infinite_rank
 
   spec limit = value_of<T>(center) + value_of<T>(radius) + Int(is_closed)
   claim if radius == 0 and not is_closed { result == center - 1 } else { result >= center }

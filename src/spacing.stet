@@ -42,7 +42,7 @@ fn significand_of<T: Ranked>(rank: Rank, scale: Scale) -> Int {
 
 // Divides a float by 2^scale, and rounds down. No gap between it and zero may be wider than that.
 pub fn floor_steps<T: Ranked>(rank: Rank, scale: Scale) -> Int {
-  require rank.abs() < T.infinite_rank
+  require -T.infinite_rank < rank < T.infinite_rank
 
   own_scale = min(scale_above<T>(rank.abs()), scale)
 
@@ -52,7 +52,7 @@ pub fn floor_steps<T: Ranked>(rank: Rank, scale: Scale) -> Int {
 
 // The same, but rounds up.
 pub fn ceiling_steps<T: Ranked>(rank: Rank, scale: Scale) -> Int {
-  require rank.abs() < T.infinite_rank
+  require -T.infinite_rank < rank < T.infinite_rank
 
   -floor_steps<T>(-rank, scale)
 }
@@ -66,7 +66,7 @@ pub inline fn missing_digits<T: Ranked>(steps: Int, scale: Scale) -> Int {
 
 // For infinity, it's the power of two that would follow the greatest float.
 pub fn exact_value<T: Ranked>(rank: Rank) -> Integer {
-  require rank.abs() <= T.infinite_rank
+  require -T.infinite_rank <= rank <= T.infinite_rank
 
   claim result.value() == value_of<T>(rank)
 

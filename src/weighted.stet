@@ -146,6 +146,8 @@ spec fn Weighted.reals(self) -> Reals {
 // Twice the length of the part of the interval that rounds to the floats from `first` to `last`.
 // Doubling keeps the middle of a gap a whole number.
 fn Weighted.twice_length(self, first: Rank, last: Rank) -> Integer {
+  require @span.has(first), @span.has(last)
+
   start = @twice_boundary(max(first - 1, @span.low), first)
   @twice_boundary(last, min(last + 1, @span.high)).sub(start)
 }
@@ -153,6 +155,8 @@ fn Weighted.twice_length(self, first: Rank, last: Rank) -> Integer {
 // Twice the point between two neighbors at which rounding switches from one to the other. At an end
 // of the interval, both are that end.
 fn Weighted.twice_boundary(self, below: Rank, above: Rank) -> Integer {
+  require @span.low <= below <= above <= @span.high
+
   match @rounding {
     :nearest => exact_value<T>(below).add(exact_value<T>(above))
     :down => exact_value<T>(above).shl(1)
