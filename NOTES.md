@@ -14,6 +14,7 @@
    the center is at most the radius, or in the open form less than it.
 9. I can't get a draw from a generator whose words are narrower than 64 bits. Such a program is
    refused when it's built.
+10. Forbidding panics in my program doesn't stop me from using the package.
 
 ## Other rules
 **Intervals and modes**

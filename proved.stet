@@ -167,6 +167,7 @@ fn reports_never_panic<T: Ranked + Number>(
   interval = sampler.interval
   _ = (interval.count(), interval.has(x), interval.first(), interval.last())
   _ = (sampler.count(), sampler.step(), sampler.probability(x), sampler.at(position))
+  _ = sampler.probability(x).nearest_float()
 }
 
 // Lengths need the exact values of floats, which src/values.stet gives by rank.

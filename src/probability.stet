@@ -3,6 +3,11 @@
 part proofs/probability
 
 import big { Nat }
+import ./lines { one }
+import ./nearest { nearest_rank }
+import ./ranks { Ranked }
+import ./rounding { rounds_to }
+import ./spacing { scale_of_one }
 
 // An exact chance, as a fraction in lowest terms. It prints as "3/8".
 pub type Probability { pub readonly numerator: Nat, pub readonly denominator: Nat }
@@ -94,6 +99,9 @@ pub fn Probability.is_zero(self) -> Bool { @numerator.is_zero() }
 // The F64 that's nearest to this chance. A chance can be as small as 2^-2099, and one of 2^-1075 or
 // less is nearest to 0, so ask `is_zero` whether a result can be drawn.
 pub fn Probability.nearest_float(self) -> F64 {
-  quotient = @numerator.to_integer().divide_to_float(@denominator.to_integer())
-  quotient else panic("a chance is at most 1")
+  claim result.rank() is some(rank)
+    and rounds_to<F64>(@numerator.value() * one<F64>(), @denominator.value(), rank)
+
+  units = @numerator.shl(scale_of_one<F64>()).to_integer()
+  F64.from_rank(nearest_rank<F64>(units, @denominator))
 }
