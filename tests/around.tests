@@ -116,6 +116,33 @@ test "the closed form can lack a decimal end, and the open form can have one" {
   expect points(Interval.open(4.9, 5.1).grid_by_step(1, 10)) == [5.0]
 }
 
+test "weights are measured between the floats that became the ends" {
+  sampler = Interval<F32>.closed_around(1_000_000.0, 0.1).weighted()
+  expect points(sampler.interval.equally_likely()) == [999_999.9375, 1_000_000.0, 1_000_000.0625]
+  expect points(sampler).map(x => "{sampler.probability(x)}") == ["1/4", "1/2", "1/4"]
+}
+
+test "a center that became the high end is never drawn by rounding down" {
+  interval = Interval<F32>.closed_around(1024.0, 0.0001)
+  lower = F32(1024.0 - F64(1.0).ldexp(-14))
+  expect points(interval.equally_likely()) == [lower, 1024.0]
+
+  (down, up) = (interval.weighted(:down), interval.weighted(:up))
+  var bits = Bits.new()
+  expect down.count() == 1 and down.draw_from(edit bits) == lower
+  expect points(up) == [1024.0] and up.draw_from(edit bits) == 1024.0
+}
+
+test "parts are measured between those floats too, so the middle point can miss the center" {
+  halves = Interval.closed_around(0.1, 0.2).grid_by_parts(2)
+  expect points(halves) == [-0.1, 0.09999999999999999, 0.3] and halves.probability(0.1).is_zero()
+}
+
+test "parts of a range that passes the greatest float cover just what's left of it" {
+  expect points(Interval.closed_around(1e308, 1e308).grid_by_parts(2))
+    == [0.0, 8.988465674311579e307, greatest]
+}
+
 test "a radius that's less than a gap has just the center, in both forms" {
   interval = around(1e16, each(5e-324, 0.5, 1.5), each(true, false))
   expect points(interval.weighted()) == [1e16]

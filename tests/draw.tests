@@ -1,3 +1,4 @@
+import big { Nat }
 import everyfloat { Bits, Interval, OutOfBits, Rounding, Sampler, Unbounded }
 import random
 
@@ -86,6 +87,23 @@ test "a draw uses up only the bits that it reads, and none if there are too few"
   expect "{OutOfBits {}}" == "there aren't enough bits left to finish the draw"
 }
 
+test "a draw of cents takes 31 bits" {
+  cents = Interval.closed(0.0, 1_000_000.0).grid_by_step(1, 100)
+  var bits = Bits.new([0x01, 0x23, 0x45, 0x67, 0x89, 0xab, 0xcd, 0xef])
+  expect cents.draw_from(edit bits) == 4444.44 and bits.remaining() == 33
+}
+
+test "a supply keeps the rest of its bits for the next draw, and a generator's are dropped" {
+  sampler = Interval<F32>.closed_open(1.0, 2.0).weighted(:down)
+  var bits = Bits.new([0x80, 0x00, 0x00, 0x80, 0x00, 0x00, 0x00, 0x00])
+  expect sampler.draw_from(edit bits) == 1.5
+  expect sampler.draw_from(edit bits) == 1.25 and bits.remaining() == 18
+
+  var words: List<u64> = [0x8000_0080_0000_0000, 0]
+  expect sampler.draw(() => next_of(edit words)) == 1.5
+  expect sampler.draw(() => next_of(edit words)) == 1.0
+}
+
 test "a copy of a supply gives the same draw as the original" {
   sampler = Interval<F32>.closed_open(1.0, 2.0).weighted(:down)
   var bits = Bits.new([0x80, 0x00, 0x00, 0x00])
@@ -106,6 +124,15 @@ test "known chances in the unit interval" {
   expect half_open.weighted().probability(1.0).is_zero()
   expect "{half_open.weighted().probability(0.75)}" == "2/{(1 << 54) - 1}"
   expect half_open.weighted(:down).probability(5e-324).nearest_float() == 5e-324
+}
+
+test "the smallest float has a chance among all finite floats, though it's nearest to 0" {
+  sampler = Interval.closed(F64.min_value(), F64.max_value()).weighted()
+  chance = sampler.probability(5e-324)
+  expect chance.numerator == Nat.from_u64(1)
+  expect chance.denominator == Nat.from_u64((1 << 53) - 1).shl(2046)
+  expect not chance.is_zero() and chance.nearest_float() == 0.0
+  expect sampler.probability(0.0) == chance
 }
 
 test "bits that would round to an excluded end are passed over" {

@@ -17,6 +17,14 @@ test "a grid spans a range that's too wide to subtract" {
   expect grid.draw(() => u64(1) << 63).bits() == 0
 }
 
+test "an included end that isn't a multiple of the step isn't on the grid" {
+  interval = Interval.closed(0.1, 1.0)
+  grid = interval.grid()
+  expect grid.step() == F64(1.0).ldexp(-53) and grid.count() == 8_106_479_329_266_893
+  expect grid.at(0) == 0.10000000000000009
+  expect interval.has(0.1) and grid.probability(0.1).is_zero()
+}
+
 test "only a grid of several points has a step" {
   expect Interval.closed(2.5, 2.5).grid().step() is none
   expect Interval.closed(0.0, 1.0).weighted().step() is none
