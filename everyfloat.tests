@@ -2,6 +2,7 @@
 // repeats attempts until one is accepted, so its chances are in proportion to an attempt's.
 import big { Nat }
 import ./src/probability { ratio }
+import ./tests/support/intervals { between, kinds_of_ends }
 
 // A format that's small enough to try all of its intervals. It has 2^digits subnormal floats from 0
 // up, and then as many floats for each of its exponents.
@@ -65,10 +66,7 @@ fn Example.permitted(self) -> [Point] {
 fn interval_of<T: Ranked>(example: Example) -> Interval<T> {
   low = T.from_rank(example.points[0].rank)
   high = T.from_rank(example.points[example.points.size - 1].rank)
-  Interval.new(
-    if example.has_low { :included(low) } else { :excluded(low) },
-    if example.has_high { :included(high) } else { :excluded(high) },
-  )
+  between(low, high, example.has_low, example.has_high)
 }
 
 // Every interval whose ends are among these points, and that permits a float.
@@ -76,7 +74,7 @@ fn examples_among(points: [Point]) -> List<Example> {
   var examples = List<Example>()
   for low in 0..points.size {
     for high in low..points.size {
-      for (has_low, has_high) in [(true, true), (true, false), (false, true), (false, false)] {
+      for (has_low, has_high) in kinds_of_ends {
         examples.push(Example { points: points[low..high + 1], has_low, has_high })
       }
     }

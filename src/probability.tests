@@ -1,5 +1,5 @@
 import random
-import /tests/exact { units }
+import /tests/support/exact { units }
 
 test "a chance is in lowest terms" {
   chance = ratio(Nat.from_u64(6), Nat.from_u64(16))

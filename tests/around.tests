@@ -1,7 +1,7 @@
 // Intervals from a center and a radius.
 import everyfloat { Bits, Format, Interval, Sampler, Unbounded }
 import random
-import ./exact { units }
+import ./support/exact { units }
 
 const infinity = F64.infinity()
 const greatest = F64.max_value()

@@ -1,23 +1,12 @@
 // What a sampler reports, for intervals of any width and with any kind of ends. Its count, its step
 // and its probabilities are compared with a model in big integers.
 import big { Integer }
-import everyfloat { End, Format, Interval, Probability, Rounding, Sampler }
+import everyfloat { Format, Interval, Probability, Rounding }
 import random
-import ./exact { ceiling_div, floor_div, units }
+import ./support/exact { ceiling_div, floor_div, gap_toward, rank_of, units, widest_gap }
+import ./support/intervals { any_distance, between, ends_apart, kinds_of_ends }
 
 data Example<T: Format + Number> { low: T, high: T, interval: Interval<T> }
-
-// The gap between `x` and the next float on the way to `end`, which is 0 if it's there already.
-fn gap_toward<T: Format + Number>(x: T, end: T) -> Integer {
-  units(F64(neighbor(x, end))).sub(units(F64(x))).abs()
-}
-
-// ranks.tests checks that the next rank is the next float.
-fn neighbor<T: Format + Number>(x: T, toward: T) -> T {
-  T.from_rank(rank_of(x) + Int(toward > x) - Int(toward < x))
-}
-
-fn rank_of<T: Format>(x: T) -> Int { x.rank() else panic("it's a number") }
 
 fn expect_chance(chance: Probability, part: Integer, whole: Integer) {
   expect chance.numerator.mul(whole.magnitude) == chance.denominator.mul(part.magnitude)
@@ -70,8 +59,7 @@ fn expect_equal<T: Format + Number>(interval: Interval<T>, floats: [T]) {
 
 fn expect_grid<T: Format + Number>(interval: Interval<T>, floats: [T]) {
   (first, last, sampler) = (interval.first(), interval.last(), interval.grid())
-  (low_gap, high_gap) = (gap_toward(first, last), gap_toward(last, first))
-  step = if low_gap.compare(high_gap) > 0 { low_gap } else { high_gap }
+  step = widest_gap(interval)
   count = floor_div(units(F64(last)), step).sub(ceiling_div(units(F64(first)), step)).add_int(1)
   expect sampler.step() is some(reported) and units(F64(reported)) == step
   expect Integer.from_i128(sampler.count()) == count
@@ -81,14 +69,10 @@ fn expect_grid<T: Format + Number>(interval: Interval<T>, floats: [T]) {
   }
 }
 
-fn end_at<T: Format>(x: T, is_included: Bool) -> End<T> {
-  if is_included { :included(x) } else { :excluded(x) }
-}
-
 // There have to be two floats between `low` and `high`. everyfloat.tests has the shorter intervals.
 fn expect_reports<T: Format + Number>(low: T, high: T, edit rng: random.Rng) {
-  for (has_low, has_high) in [(true, true), (true, false), (false, true), (false, false)] {
-    interval = Interval.new(end_at(low, has_low), end_at(high, has_high))
+  for (has_low, has_high) in kinds_of_ends {
+    interval = between(low, high, has_low, has_high)
     grid = interval.grid()
     floats = probes([
       low,
@@ -128,12 +112,10 @@ test "reports match the model, between any two landmarks" {
   }
 }
 
-// The number of floats between the ends is as likely to have few digits as many.
 fn expect_any_reports<T: Format + Number>(edit rng: random.Rng) {
-  limit = T.infinite_rank - 1
-  distance = max(rng.below(limit) >> rng.below(u64(limit).bit_width()), 3)
-  low = rng.below(limit - distance + 1) - rng.below(limit)
-  expect_reports(T.from_rank(low), T.from_rank(low + distance), edit rng)
+  distance = max(any_distance(T.infinite_rank - 1, edit rng), 3)
+  (low, high) = ends_apart<T>(distance, edit rng)
+  expect_reports(low, high, edit rng)
 }
 
 test "reports match the model, in any interval" (seed: u64) {

@@ -1,6 +1,7 @@
 import big { Nat }
 import everyfloat { Bits, Interval, OutOfBits, Rounding, Sampler, Unbounded }
 import random
+import ./support/generators { Unplugged, next_of, unplugged }
 
 const infinity = F64.infinity()
 
@@ -23,10 +24,6 @@ test "an F32 zero is drawn as +0 too" {
   expect Interval<F32>.closed(-1.0, 1.0).grid().draw(() => u64(1) << 63).bits() == 0
 }
 
-data Unplugged {}
-
-fn unplugged() -> u64 { fail Unplugged {} }
-
 test "a generator's failure is the draw's" {
   expect Interval.closed(0.0, 1.0).equally_likely().draw(unplugged) fails Unplugged {}
 }
@@ -47,11 +44,6 @@ test "a narrow generator's words can be joined, or put in a supply" {
 
   var bits = Bits.new(high.be_bytes())
   expect sampler.draw_from(edit bits) == 1.5
-}
-
-fn next_of(edit words: List<u64>) -> u64 {
-  if words.is_empty() { fail Unplugged {} }
-  words.remove(0)
 }
 
 test "after a failure, a generator's draw starts afresh, and a supply's carries on" {

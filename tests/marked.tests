@@ -1,5 +1,6 @@
 // Known grids with a spacing of the caller's own.
 import everyfloat { Bits, Format, GridRefusal, Interval, OutOfBits, Sampler }
+import ./support/generators { unplugged }
 
 const infinity = F64.infinity()
 
@@ -12,10 +13,6 @@ fn expect_points<T: Format + Number>(grid: Sampler<T>, points: [F64]) {
       and "{grid.probability(x)}" == "1/{points.size}"
   }
 }
-
-data Unplugged {}
-
-fn unplugged() -> u64 { fail Unplugged {} }
 
 test "tenths of a degree" {
   grid = Interval.closed_open(0.0, 360.0).grid_by_step(1, 10)

@@ -3,12 +3,11 @@
 import big { Integer }
 import everyfloat { Format, GridRefusal, Interval, Sampler }
 import random
-import ./exact { floor_div, units }
+import ./support/exact { floor_div, rank_of, units, widest_gap }
+import ./support/intervals { between, ends_of_magnitude }
 
 // Mark k is (origin + k * stride) / denominator, for k from `least` to `most`.
 data Model { origin: Integer, stride: Integer, denominator: Integer, least: Int, most: Int }
-
-fn rank_of<T: Format>(x: T) -> Int { x.rank() else panic("it's a number") }
 
 fn units_at<T: Format + Number>(rank: Int) -> Integer { units(F64(T.from_rank(rank))) }
 
@@ -70,13 +69,6 @@ fn expect_model<T: Format + Number>(grid: Sampler<T>, model: Model, edit rng: ra
   }
 }
 
-fn widest_gap<T: Format + Number>(interval: Interval<T>) -> Integer {
-  (first, last) = (rank_of(interval.first()), rank_of(interval.last()))
-  low_gap = units_at<T>(first + 1).sub(units_at<T>(first))
-  high_gap = units_at<T>(last).sub(units_at<T>(last - 1))
-  if low_gap.compare(high_gap) > 0 { low_gap } else { high_gap }
-}
-
 fn expect_refusal_or_model<T: Format + Number>(
   interval: Interval<T>,
   model: Model,
@@ -93,24 +85,6 @@ fn expect_refusal_or_model<T: Format + Number>(
   }
 }
 
-// Two ends with at least three gaps between them. One has a magnitude from `least` to `most`, and
-// is often a power of two. The other is any number of floats away, on either side of zero.
-fn any_ends<T: Format>(least: T, most: T, edit rng: random.Rng) -> (T, T) {
-  var high = rank_of(least) + rng.below(rank_of(most) - rank_of(least) + 1)
-  if rng.below(2) == 0 { high = (high >> T.fraction_bits) << T.fraction_bits }
-  distance = 3 + (rng.below(rank_of(most) - 2) >> rng.below(u64(rank_of(most)).bit_width()))
-  low = if rng.below(3) == 0 { min(distance - high, high - 3) } else { high - distance }
-  (a, b) = if rng.below(2) == 0 { (low, high) } else { (-high, -low) }
-  (T.from_rank(a), T.from_rank(b))
-}
-
-fn any_interval<T: Format>(low: T, high: T, edit rng: random.Rng) -> Interval<T> {
-  Interval.new(
-    if rng.below(2) == 0 { :included(low) } else { :excluded(low) },
-    if rng.below(2) == 0 { :included(high) } else { :excluded(high) },
-  )
-}
-
 // A divisor of a length, given the greatest that isn't too fine. It's that one, the next, or a
 // smaller one with any number of digits.
 fn any_divisor(greatest: Integer, edit rng: random.Rng) -> u64 {
@@ -123,8 +97,8 @@ fn any_divisor(greatest: Integer, edit rng: random.Rng) -> u64 {
 }
 
 fn expect_any_parts<T: Format + Number>(edit rng: random.Rng) {
-  (low, high) = any_ends(T.from_rank(0), T.from_rank(T.infinite_rank - 1), edit rng)
-  interval = any_interval(low, high, edit rng)
+  (low, high) = ends_of_magnitude(T.from_rank(0), T.from_rank(T.infinite_rank - 1), edit rng)
+  interval = between(low, high, has_low: rng.below(2) == 0, has_high: rng.below(2) == 0)
   stride = units(F64(high)).sub(units(F64(low)))
   n = any_divisor(floor_div(stride, widest_gap(interval)), edit rng)
   denominator = Integer.from_i128(n)
@@ -140,8 +114,8 @@ fn expect_any_parts<T: Format + Number>(edit rng: random.Rng) {
 }
 
 fn expect_any_step<T: Format + Number>(least: T, most: T, edit rng: random.Rng) {
-  (low, high) = any_ends(least, most, edit rng)
-  interval = any_interval(low, high, edit rng)
+  (low, high) = ends_of_magnitude(least, most, edit rng)
+  interval = between(low, high, has_low: rng.below(2) == 0, has_high: rng.below(2) == 0)
   p = max(rng.next() >> rng.below(64), 1)
   stride = Integer.from_i128(p).shl(1074)
   q = any_divisor(floor_div(stride, widest_gap(interval)), edit rng)

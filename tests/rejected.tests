@@ -1,7 +1,8 @@
 // A draw never gives up. After any number of rejected attempts, the next bits choose the float just
 // as they would have at the start. There's a test for each reason that bits are rejected.
 import everyfloat { Bits, Interval, OutOfBits, Sampler }
-import ./spelled { bytes_of, expect_path }
+import ./support/generators { Unplugged }
+import ./support/spelled { bytes_of, expect_path }
 
 const epsilon = F64.epsilon()
 
@@ -56,8 +57,6 @@ test "a run of real numbers that round to an excluded end is passed over" {
     ("110", 1.0 + 3.0 * epsilon),
   ])
 }
-
-data Unplugged {}
 
 test "a generator that fails after a long run of rejected bits fails the draw" {
   sampler = Interval.closed_open(1.0, 2.0).weighted()

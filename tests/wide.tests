@@ -4,8 +4,9 @@
 import big { Integer }
 import everyfloat { Format, Interval, Sampler }
 import random
-import ./exact { ceiling_div, floor_div, units }
-import ./spelled { expect_path }
+import ./support/exact { ceiling_div, floor_div, rank_of, units }
+import ./support/intervals { ends_apart }
+import ./support/spelled { expect_path }
 
 // The binary digits of `n`, which has to fit in `width` of them.
 fn binary(n: Integer, width: Int) -> Text {
@@ -188,10 +189,9 @@ test "nor does any among the landmarks" {
 
 // Three floats, with from 2^digits to twice as many gaps between the lowest and the highest.
 fn floats_apart<T: Format>(digits: Int, edit rng: random.Rng) -> List<T> {
-  limit = T.infinite_rank - 1
   distance = (1 << digits) + rng.below(1 << digits)
-  low = rng.below(limit - distance + 1) - rng.below(limit)
-  [0, rng.below(distance), distance].map(offset => T.from_rank(low + offset))
+  (low, high) = ends_apart<T>(distance, edit rng)
+  [low, T.from_rank(rank_of(low) + rng.below(distance)), high]
 }
 
 // Floats that are picked at random are nearly always many exponents apart.
