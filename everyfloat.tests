@@ -163,21 +163,24 @@ fn rounded_reals(example: Example, rounding: Rounding) -> Map<Int, Int> {
   weights
 }
 
+// The sampler has to count, list, draw and report just the ranks that have these weights.
+fn expect_weights<T: Ranked>(sampler: Sampler<T>, example: Example, expected: Map<Int, Int>) {
+  expect sampler.count() == u64(expected.size) and sampler.at(sampler.count()) is none
+  for position, rank in expected.keys().sorted() {
+    expect sampler.at(u64(position))?.rank() == rank
+  }
+
+  drawn = outcomes(sampler)
+  expect Set.of(drawn.keys()) == Set.of(expected.keys())
+  for point in example.points {
+    expect share_of(drawn, point.rank) == share_of(expected, point.rank)
+    expect sampler.probability(T.from_rank(point.rank)) == share_of(expected, point.rank)
+  }
+}
+
 fn expect_model<T: Ranked>(points: [Point], way: Way) {
   for example in examples_among(points) {
-    sampler = sampler_of(interval_of<T>(example), way)
-    (expected, drawn) = (model(example, way), outcomes(sampler))
-    expect Set.of(drawn.keys()) == Set.of(expected.keys())
-    expect sampler.count() == u64(expected.size)
-    for position, rank in expected.keys().sorted() {
-      expect sampler.at(u64(position)) is some(x) and x.rank() == rank
-    }
-
-    expect sampler.at(sampler.count()) is none
-    for point in example.points {
-      expect share_of(drawn, point.rank) == share_of(expected, point.rank)
-      expect sampler.probability(T.from_rank(point.rank)) == share_of(expected, point.rank)
-    }
+    expect_weights(sampler_of(interval_of<T>(example), way), example, model(example, way))
   }
 }
 
@@ -261,19 +264,11 @@ fn expect_marked_model<T: Ranked>(layout: Layout) {
     }
 
     grid = marked_grid_of(interval, layout)
-    expect grid.count() == u64(ranks.size) and grid.at(grid.count()) is none
-    for position, rank in ranks { expect grid.at(u64(position))?.rank() == rank }
+    expect_weights(grid, example, Map.of(ranks, rank => (rank, 1)))
     if ranks.size == 1 or step == T.infinite_rank {
       expect grid.step() is none
     } else {
       expect grid.step()?.rank() == step
-    }
-
-    (expected, drawn) = (Map.of(ranks, rank => (rank, 1)), outcomes(grid))
-    expect Set.of(drawn.keys()) == Set.of(ranks)
-    for point in example.points {
-      expect share_of(drawn, point.rank) == share_of(expected, point.rank)
-      expect grid.probability(T.from_rank(point.rank)) == share_of(expected, point.rank)
     }
   }
 }
