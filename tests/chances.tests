@@ -1,6 +1,6 @@
 // What a sampler reports, for intervals of any width and with any kind of ends. Its count, its step
 // and its probabilities are compared with a model in big integers.
-import big { Integer }
+import big { Integer, Nat }
 import everyfloat { Format, Interval, Probability, Rounding }
 import random
 import ./support/exact { ceiling_div, floor_div, gap_toward, rank_of, units, widest_gap }
@@ -89,6 +89,29 @@ fn expect_reports<T: Format + Number>(low: T, high: T, edit rng: random.Rng) {
     expect_equal(interval, floats)
     expect_grid(interval, floats)
   }
+}
+
+test "known chances in the unit interval" {
+  closed = Interval.closed(0.0, 1.0).weighted()
+  expect "{closed.probability(1.0)}" == "1/{1 << 54}"
+  expect "{closed.probability(0.5)}" == "3/{1 << 55}"
+  expect closed.probability(0.0).denominator.bit_length() == 1076
+  expect closed.probability(-0.0) == closed.probability(0.0)
+  expect closed.probability(each(-5e-324, 1.5, F64.infinity(), F64.nan())).is_zero()
+
+  half_open = Interval.closed_open(0.0, 1.0)
+  expect half_open.weighted().probability(1.0).is_zero()
+  expect "{half_open.weighted().probability(0.75)}" == "2/{(1 << 54) - 1}"
+  expect half_open.weighted(:down).probability(5e-324).nearest_float() == 5e-324
+}
+
+test "the smallest float has a chance among all finite floats, though it's nearest to 0" {
+  sampler = Interval.closed(F64.min_value(), F64.max_value()).weighted()
+  chance = sampler.probability(5e-324)
+  expect chance.numerator == Nat.from_u64(1)
+  expect chance.denominator == Nat.from_u64((1 << 53) - 1).shl(2046)
+  expect not chance.is_zero() and chance.nearest_float() == 0.0
+  expect sampler.probability(0.0) == chance
 }
 
 test "the counts of the unit interval's samplers" {

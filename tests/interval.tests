@@ -1,4 +1,5 @@
-import everyfloat { End, Interval }
+// Which floats an interval has, and when it's refused.
+import everyfloat { Interval, Unbounded }
 
 const infinity = F64.infinity()
 const smallest = 5e-324
@@ -42,6 +43,12 @@ test "an interval with no permitted float is refused" {
   expect Interval.open(infinity, -infinity) fails :empty
   expect Interval.closed(F64.nan(), 1.0) fails :not_a_number
   expect Interval.closed(0.0, F64.nan()) fails :not_a_number
+}
+
+test "an infinite end has no uniform real number" {
+  expect Interval.closed_open(0.0, infinity).weighted() fails Unbounded {}
+  expect Interval.closed(-infinity, F64.min_value()).weighted() fails Unbounded {}
+  expect "{Unbounded {}}" == "draws can't be spread evenly over an interval with an infinite end"
 }
 
 test "a refusal says why" {

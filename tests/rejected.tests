@@ -58,6 +58,15 @@ test "a run of real numbers that round to an excluded end is passed over" {
   ])
 }
 
+test "bits that would round to an excluded end are passed over" {
+  sampler = Interval.closed_open(1.0, 2.0).weighted()
+
+  // 53 ones round up to 2, and the next 53 bits choose the middle.
+  var bits = Bits.new(concat([[0xff; 6], [0b11111_100], [0; 7]]))
+  expect sampler.draw_from(edit bits) == 1.5
+  expect bits.remaining() == 6
+}
+
 test "a generator that fails after a long run of rejected bits fails the draw" {
   sampler = Interval.closed_open(1.0, 2.0).weighted()
   var words = 0

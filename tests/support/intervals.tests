@@ -6,6 +6,9 @@ import ./exact { rank_of }
 // Whether the low end is included, and whether the high one is.
 pub const kinds_of_ends = [(true, true), (true, false), (false, true), (false, false)]
 
+// Two ordinary ranges, one that's too wide to subtract, and one that has subnormal floats.
+pub const ranges = [(0.0, 1.0), (-3.0, 7.0), (F64.min_value(), F64.max_value()), (-1e-310, 1e-307)]
+
 pub fn between<T: Format>(low: T, high: T, has_low: Bool, has_high: Bool) -> Interval<T> {
   Interval.new(
     if has_low { :included(low) } else { :excluded(low) },
