@@ -1,8 +1,11 @@
 // Draws floating-point numbers from any interval, with each representable value properly weighted.
+//
+// Make an `Interval`, ask it for a `Sampler` in the mode that you want, and draw from that. This
+// file has those calls, and proved.stet says what's proved of them.
 
 pub module
 
-part src/proofs/positions
+part src/attempts, src/generator, src/proofs/positions, src/terms
 
 import ./src/choice { Choice }
 import ./src/grid { Grid }
@@ -26,7 +29,7 @@ pub type OutOfBits = supply.OutOfBits
 pub type Probability = probability.Probability
 pub type Rounding = weighted.Rounding
 
-pub type End<T: Ranked> = included(T) | excluded(T)
+// ## Refusals
 
 pub type Refusal = not_a_number | empty
 
@@ -61,6 +64,10 @@ GridRefusal is Shown {
     }
   }
 }
+
+// ## Intervals
+
+pub type End<T: Ranked> = included(T) | excluded(T)
 
 // An interval of F64s or of F32s. It *permits* the finite floats between its ends, and each finite
 // end that's included. It always permits at least one. 0 and -0 are the same float here, so to
@@ -158,6 +165,8 @@ pub fn Interval.last(self) -> T {
   T.from_rank(@span.last)
 }
 
+// ## Modes
+
 // Draws as if by rounding a real number that's uniform between the ends, and starting again if that
 // gives an excluded end. With `:nearest`, every permitted float has a chance. Nothing rounds down
 // to the high end or up to the low one, so that's only drawn if it's the interval's only float.
@@ -227,7 +236,7 @@ fn Interval.grid_of(self, layout: Layout) -> Sampler<T> fails GridRefusal {
   Sampler { interval: self, mode: :marked(plan) }
 }
 
-internal spec fn Interval.line(self, layout: Layout) -> Line { line_of(@span, layout) }
+// ## Draws
 
 // A way to draw from an interval. It never changes, so make it once and draw from it many times.
 pub type Sampler<T: Ranked> { pub readonly interval: Interval<T>, mode: Mode<T> }
@@ -239,18 +248,6 @@ pub type Sampler<T: Ranked> { pub readonly interval: Interval<T>, mode: Mode<T> 
   }
 
 type Mode<T: Ranked> = weighted(Weighted<T>) | equal(Choice) | grid(Grid<T>) | marked(MarkedGrid<T>)
-
-// What a generator may return, which is only a u64. If `draw` asked for that type itself, a
-// narrower word would be widened to it, with zeros in the bits that are read first. This is
-// private, so that no other type can be given a line.
-trait Word: Plain { whole(self) -> u64 uses nothing }
-
-pub u64 is Word {
-  fn whole(self) -> u64 { self }
-}
-
-// A closure that only fails has no type of word. With this in `draw`'s signature, it's a u64.
-type DefaultWord<W = u64> { word: W }
 
 // Draws a float, with bits from a generator that returns a u64 of 64 random bits at each call. One
 // that returns a narrower type doesn't compile. Most draws call it once, and the bits that are left
@@ -303,27 +300,7 @@ pub fn Sampler.draw_from(self, edit bits: Bits) -> T fails OutOfBits {
   x
 }
 
-// Whether a draw may be `x`.
-spec fn Sampler.may_draw(self, x: T) -> Bool {
-  x.rank() is some(rank) and @interval.span.has(rank) and @reaches(rank)
-}
-
-// Whether the mode gives a chance to the permitted float with this rank.
-spec fn Sampler.reaches(self, rank: Int) -> Bool {
-  opaque
-
-  match @mode {
-    :weighted(plan) => plan.is_reachable(rank)
-    :equal(_) => true
-    :grid(plan) => plan.is_point(rank)
-    :marked(plan) => plan.is_point(rank)
-  }
-}
-
-// Whether the last attempt was accepted, and chose `x`. So `x` isn't a fallback.
-spec fn was_accepted<T: Ranked>(x: T) -> Bool {
-  last Sampler.attempt returned some(rank) and x.rank() == rank
-}
+// ## What a sampler reports
 
 // The exact chance that a draw from random bits is `x`. It's 0 for what the interval doesn't
 // permit.
@@ -370,17 +347,6 @@ pub fn Sampler.at(self, position: u64) -> T? {
   })
 }
 
-// Whether the float with this rank is at this position. src/proofs/positions.stet proves that each
-// float that can be drawn has one position, and that they're in order.
-spec fn Sampler.is_at(self, position: Int, rank: Int) -> Bool {
-  0 <= position < @count() and @interval.span.has(rank) and match @mode {
-    :weighted(plan) => rank == plan.lowest() + position
-    :equal(_) => rank == @interval.span.first + position
-    :grid(plan) => plan.is_point_at(position, rank)
-    :marked(plan) => plan.is_point_at(position, rank)
-  }
-}
-
 // The float that's nearest to a grid's exact spacing. It's none for the other modes, for a single
 // point, and if it would be infinite.
 pub fn Sampler.step(self) -> T? {
@@ -401,45 +367,4 @@ pub fn Sampler.step(self) -> T? {
     :grid(plan) => T.from_rank(plan.step())
     :marked(plan) => T.from_rank(try plan.step())
   }
-}
-
-inline fn Sampler.draw_bits<T: Ranked, E>(self, read_bits: fn(Width) -> u64 fails E) -> T fails E {
-  claim if succeeds { @may_draw(result) }
-  claim if succeeds { was_accepted(result) }
-
-  // An accepted attempt is never passed over.
-  claim before Sampler.attempt {
-    every Sampler.attempt returned outcome { outcome is none }
-  }
-
-  loop {
-    if @attempt(read_bits) is some(rank) { return T.from_rank(rank) }
-  }
-}
-
-// Returns none if the bits were rejected, and the draw has to start again with new ones.
-inline fn Sampler.attempt<T: Ranked, E>(self, read_bits: fn(Width) -> u64 fails E) -> Rank?
-    fails E {
-  claim if succeeds and result is some(rank) { @interval.span.has(rank) and @reaches(rank) }
-
-  // It makes one fair choice, and goes by it.
-  claim if succeeds { Choice.attempt.calls.size == 1 and Choice.attempt returned _ }
-  claim if succeeds {
-    every Choice.attempt(choice, _) returned chosen { @goes_by(choice, chosen, result) }
-  }
-
-  match @mode {
-    :weighted(plan) => plan.attempt(read_bits)
-    :equal(choice) => @interval.span.rank_at(try choice.attempt(read_bits))
-    :grid(plan) => plan.attempt(read_bits)
-    :marked(plan) => plan.attempt(read_bits)
-  }
-}
-
-// A choice that's rejected draws nothing. With equal chances or on a grid, there's an alternative
-// for each float that can be drawn, and each draws its own. So those floats are all equally likely.
-spec fn Sampler.goes_by(self, choice: Choice, chosen: u64?, outcome: Rank?) -> Bool {
-  index = chosen else return outcome is none
-  @mode is :weighted(_)
-    or (choice.count == @count() and outcome is some(rank) and @is_at(index, rank))
 }
