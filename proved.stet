@@ -1,5 +1,8 @@
 // The package's promises, in terms of the floats' own comparisons and exact values. Each is a
 // function that makes the calls that a user would. Nothing imports this file.
+//
+// The sections follow README.md's "What's proved". The promises that are about one function, such
+// as how a draw reads its bits, are claims on that function, in everyfloat.stet or in src/.
 import big { exponents_add, power, power_of_two_is_shift }
 import ./everyfloat {
   Bits, End, GridRefusal, Interval, Probability, Refusal, Rounding, Sampler, positions_increase,
@@ -12,11 +15,15 @@ import ./src/rounding { rounds_to }
 import ./src/shares { Reals, all_shares, share, shares_make_the_whole, whole }
 import ./src/values { gap_after, same_order, value_of }
 
+// ## Terms that several sections use
+
 spec fn float_at<T: Ranked + Number>(end: End<T>) -> T {
   match end {
     :included(x) | :excluded(x) => x
   }
 }
+
+spec fn is_finite<T: Ranked + Number>(end: End<T>) -> Bool { F64(float_at(end)).is_finite() }
 
 // What it means for an interval to permit a float.
 spec fn permits<T: Ranked + Number>(low: End<T>, high: End<T>, x: T) -> Bool {
@@ -32,6 +39,22 @@ spec fn permits<T: Ranked + Number>(low: End<T>, high: End<T>, x: T) -> Bool {
 
   F64(x).is_finite() and is_above and is_below
 }
+
+spec fn is_negative_zero<T: Ranked + Number>(x: T) -> Bool { F64(x).bits() == 1 << 63 }
+
+// Lengths need the exact values of floats, which src/values.stet gives by rank.
+spec fn rank_of<T: Ranked + Number>(x: T) -> Int { x.rank() else 0 }
+
+spec fn worth<T: Ranked + Number>(x: T) -> Int { value_of<T>(rank_of(x)) }
+
+// `value_of` takes the number of a format's digits from the code. With any other number, 1 would be
+// worth something else, and so would every length in these claims.
+pub proof fn one_is_worth_one() {
+  claim worth(F64(1.0)) == power(2, 1074) and worth(F32(1.0)) == power(2, 149)
+  claim one<F64>() == worth(F64(1.0)) and one<F32>() == worth(F32(1.0))
+}
+
+// ## Intervals
 
 // An interval that's refused permits no float at all, since `x` may be any. One that's accepted has
 // just the floats that its ends permit, of which there's at least one.
@@ -83,8 +106,6 @@ fn count_is_right<T: Ranked + Number>(low: End<T>, high: End<T>) -> Bool {
   interval.count() == rest.count() + 1
 }
 
-spec fn is_finite<T: Ranked + Number>(end: End<T>) -> Bool { F64(float_at(end)).is_finite() }
-
 pub type Mode = weighted(Rounding) | equally_likely | grid | by_step(u64, u64) | by_parts(u64)
 
 fn sampler_for<T: Ranked + Number>(low: End<T>, high: End<T>, mode: Mode) -> Sampler<T> {
@@ -108,149 +129,7 @@ fn sampler_for<T: Ranked + Number>(low: End<T>, high: End<T>, mode: Mode) -> Sam
   }
 }
 
-pub data Unplugged {}
-
-// Stands for any generator, since a proof knows nothing of its answers.
-pub port Generator {
-  next() -> u64 fails Unplugged
-}
-
-spec fn is_negative_zero<T: Ranked + Number>(x: T) -> Bool { F64(x).bits() == 1 << 63 }
-
-fn draw_is_permitted<T: Ranked + Number>(low: End<T>, high: End<T>, mode: Mode) -> T {
-  claim never panics
-  claim if succeeds { permits(low, high, result) }
-  claim if succeeds { not is_negative_zero(result) }
-
-  // A generator that fails is never made up for.
-  claim if succeeds { Generator.next never failed }
-
-  sampler_for(low, high, mode).draw(() => Generator.next())
-}
-
-fn draw_from_is_permitted<T: Ranked + Number>(
-  low: End<T>,
-  high: End<T>,
-  mode: Mode,
-  edit bits: Bits,
-) -> T {
-  claim never panics
-  claim if succeeds { permits(low, high, result) }
-  claim if succeeds { not is_negative_zero(result) }
-
-  sampler_for(low, high, mode).draw_from(edit bits)
-}
-
-// A float whose reported chance is 0 is never drawn. So a draw from a grid is always on the grid.
-fn chances_of_draws<T: Ranked + Number>(
-  sampler: Sampler<T>,
-  edit bits: Bits,
-) -> (Probability, Probability) {
-  claim if succeeds { not result.0.is_zero() and not result.1.is_zero() }
-
-  (
-    sampler.probability(sampler.draw(() => Generator.next())),
-    sampler.probability(sampler.draw_from(edit bits)),
-  )
-}
-
-fn reports_never_panic<T: Ranked + Number>(
-  low: End<T>,
-  high: End<T>,
-  mode: Mode,
-  x: T,
-  position: u64,
-) {
-  claim never panics
-
-  sampler = sampler_for(low, high, mode)
-  interval = sampler.interval
-  _ = (interval.count(), interval.has(x), interval.first(), interval.last())
-  _ = (sampler.count(), sampler.step(), sampler.probability(x), sampler.at(position))
-  _ = sampler.probability(x).nearest_float()
-}
-
-// Lengths need the exact values of floats, which src/values.stet gives by rank.
-spec fn rank_of<T: Ranked + Number>(x: T) -> Int { x.rank() else 0 }
-
-spec fn reals_between<T: Ranked + Number>(low: End<T>, high: End<T>, rounding: Rounding) -> Reals {
-  Reals {
-    low: rank_of(float_at(low)),
-    high: rank_of(float_at(high)),
-    has_low: low is :included(_),
-    has_high: high is :included(_),
-    rounding,
-  }
-}
-
-// A float's reported chance is its share of the real numbers that round to a permitted float.
-fn weighted_chance<T: Ranked + Number>(
-  low: End<T>,
-  high: End<T>,
-  rounding: Rounding,
-  x: T,
-) -> Probability {
-  spec reals = reals_between(low, high, rounding)
-  claim if succeeds and Interval.new(low, high) returns interval {
-    if not interval.has(x) {
-      result.is_zero()
-    } else if interval.count() == 1 {
-      result.is_ratio(1, 1)
-    } else {
-      result.is_ratio(share<T>(reals, rank_of(x)), whole<T>(reals))
-    }
-  }
-
-  Interval.new(low, high).weighted(rounding).probability(x)
-}
-
-// So the reported chances add up to 1.
-pub proof fn chances_add_up(reals: Reals) {
-  require reals.first() < reals.last()
-
-  claim all_shares<F64>(reals) == whole<F64>(reals) by { shares_make_the_whole<F64>(reals) }
-  claim all_shares<F32>(reals) == whole<F32>(reals) by { shares_make_the_whole<F32>(reals) }
-}
-
-// A weighted sampler's count is that of the floats that have a chance. Those are all the permitted
-// ones, but for an end that nothing rounds to.
-fn weighted_count_is_right<T: Ranked + Number>(
-  low: End<T>,
-  high: End<T>,
-  rounding: Rounding,
-  x: T,
-) -> Bool {
-  claim if succeeds { result }
-
-  interval = Interval.new(low, high)
-  sampler = interval.weighted(rounding)
-  drawable = match (rounding, low, high) {
-    (:down, _, :included(end)) if interval.count() > 1 => Interval.new(low, :excluded(end))
-    (:up, :included(end), _) if interval.count() > 1 => Interval.new(:excluded(end), high)
-    else => interval
-  } catch _ {
-    return false
-  }
-
-  sampler.count() == drawable.count() and sampler.probability(x).is_zero() != drawable.has(x)
-}
-
-// With equal chances, every permitted float is counted, and is reported as likely as the others.
-fn equal_chance<T: Ranked + Number>(interval: Interval<T>, x: T) -> Probability {
-  claim result.is_ratio(Int(interval.has(x)), interval.count())
-  claim interval.equally_likely().count() == interval.count()
-
-  interval.equally_likely().probability(x)
-}
-
-spec fn worth<T: Ranked + Number>(x: T) -> Int { value_of<T>(rank_of(x)) }
-
-// `value_of` takes the number of a format's digits from the code. With any other number, 1 would be
-// worth something else, and so would every length in these claims.
-pub proof fn one_is_worth_one() {
-  claim worth(F64(1.0)) == power(2, 1074) and worth(F32(1.0)) == power(2, 149)
-  claim one<F64>() == worth(F64(1.0)) and one<F32>() == worth(F32(1.0))
-}
+// ## Intervals from a center and a radius
 
 fn around<T: Ranked + Number>(center: T, radius: T, is_closed: Bool) -> Interval<T> fails Refusal {
   claim never panics
@@ -342,6 +221,124 @@ fn around_has_exact_ends<T: Ranked + Number>(
   interval
 }
 
+// ## Draws
+
+pub data Unplugged {}
+
+// Stands for any generator, since a proof knows nothing of its answers.
+pub port Generator {
+  next() -> u64 fails Unplugged
+}
+
+fn draw_is_permitted<T: Ranked + Number>(low: End<T>, high: End<T>, mode: Mode) -> T {
+  claim never panics
+  claim if succeeds { permits(low, high, result) }
+  claim if succeeds { not is_negative_zero(result) }
+
+  // A generator that fails is never made up for.
+  claim if succeeds { Generator.next never failed }
+
+  sampler_for(low, high, mode).draw(() => Generator.next())
+}
+
+fn draw_from_is_permitted<T: Ranked + Number>(
+  low: End<T>,
+  high: End<T>,
+  mode: Mode,
+  edit bits: Bits,
+) -> T {
+  claim never panics
+  claim if succeeds { permits(low, high, result) }
+  claim if succeeds { not is_negative_zero(result) }
+
+  sampler_for(low, high, mode).draw_from(edit bits)
+}
+
+// A float whose reported chance is 0 is never drawn. So a draw from a grid is always on the grid.
+fn chances_of_draws<T: Ranked + Number>(
+  sampler: Sampler<T>,
+  edit bits: Bits,
+) -> (Probability, Probability) {
+  claim if succeeds { not result.0.is_zero() and not result.1.is_zero() }
+
+  (
+    sampler.probability(sampler.draw(() => Generator.next())),
+    sampler.probability(sampler.draw_from(edit bits)),
+  )
+}
+
+// ## What a sampler reports
+
+spec fn reals_between<T: Ranked + Number>(low: End<T>, high: End<T>, rounding: Rounding) -> Reals {
+  Reals {
+    low: rank_of(float_at(low)),
+    high: rank_of(float_at(high)),
+    has_low: low is :included(_),
+    has_high: high is :included(_),
+    rounding,
+  }
+}
+
+// A float's reported chance is its share of the real numbers that round to a permitted float.
+fn weighted_chance<T: Ranked + Number>(
+  low: End<T>,
+  high: End<T>,
+  rounding: Rounding,
+  x: T,
+) -> Probability {
+  spec reals = reals_between(low, high, rounding)
+  claim if succeeds and Interval.new(low, high) returns interval {
+    if not interval.has(x) {
+      result.is_zero()
+    } else if interval.count() == 1 {
+      result.is_ratio(1, 1)
+    } else {
+      result.is_ratio(share<T>(reals, rank_of(x)), whole<T>(reals))
+    }
+  }
+
+  Interval.new(low, high).weighted(rounding).probability(x)
+}
+
+// So the reported chances add up to 1.
+pub proof fn chances_add_up(reals: Reals) {
+  require reals.first() < reals.last()
+
+  claim all_shares<F64>(reals) == whole<F64>(reals) by { shares_make_the_whole<F64>(reals) }
+  claim all_shares<F32>(reals) == whole<F32>(reals) by { shares_make_the_whole<F32>(reals) }
+}
+
+// With equal chances, every permitted float is counted, and is reported as likely as the others.
+fn equal_chance<T: Ranked + Number>(interval: Interval<T>, x: T) -> Probability {
+  claim result.is_ratio(Int(interval.has(x)), interval.count())
+  claim interval.equally_likely().count() == interval.count()
+
+  interval.equally_likely().probability(x)
+}
+
+// A weighted sampler's count is that of the floats that have a chance. Those are all the permitted
+// ones, but for an end that nothing rounds to.
+fn weighted_count_is_right<T: Ranked + Number>(
+  low: End<T>,
+  high: End<T>,
+  rounding: Rounding,
+  x: T,
+) -> Bool {
+  claim if succeeds { result }
+
+  interval = Interval.new(low, high)
+  sampler = interval.weighted(rounding)
+  drawable = match (rounding, low, high) {
+    (:down, _, :included(end)) if interval.count() > 1 => Interval.new(low, :excluded(end))
+    (:up, :included(end), _) if interval.count() > 1 => Interval.new(:excluded(end), high)
+    else => interval
+  } catch _ {
+    return false
+  }
+
+  sampler.count() == drawable.count() and sampler.probability(x).is_zero() != drawable.has(x)
+}
+
 // A grid's step is the widest gap between two neighboring permitted floats.
 fn grid_step<T: Ranked + Number>(interval: Interval<T>, x: T) -> T? {
   spec first = rank_of(interval.first())
@@ -382,101 +379,6 @@ fn grid_chance<T: Ranked + Number>(interval: Interval<T>, x: T) -> Probability {
   interval.grid().probability(x)
 }
 
-// The claims below call a grid's marks `interval.line(layout)`. Those are the ones that were asked
-// for, as src/lines.stet defines them.
-fn marks_are_as_asked<T: Ranked + Number>(
-  low: End<T>,
-  high: End<T>,
-  layout: Layout,
-) -> Interval<T> {
-  claim if succeeds {
-    result.line(layout) == match layout {
-      :step(numerator, denominator) => line_by_step<T>(numerator, denominator)
-      :parts(n) => line_by_parts<T>(rank_of(float_at(low)), rank_of(float_at(high)), n)
-    }
-  }
-
-  Interval.new(low, high)
-}
-
-fn own_grid<T: Ranked + Number>(interval: Interval<T>, layout: Layout) -> Sampler<T>
-    fails GridRefusal {
-  claim if succeeds { result.interval == interval }
-
-  match layout {
-    :step(numerator, denominator) => interval.grid_by_step(numerator, denominator)
-    :parts(n) => interval.grid_by_parts(n)
-  }
-}
-
-// Whether the spacing is less than a gap between two neighboring permitted floats.
-spec fn is_too_fine<T: Ranked + Number>(interval: Interval<T>, marks: Line) -> Bool {
-  any rank in rank_of(interval.first())..rank_of(interval.last()) {
-    marks.stride < gap_after<T>(rank) * marks.denominator
-  }
-}
-
-spec fn is_point<T: Ranked + Number>(interval: Interval<T>, marks: Line, x: T) -> Bool {
-  interval.has(x) and is_hit<T>(marks, rank_of(x))
-}
-
-// A grid by step or by parts is refused for the first reason that applies. If it's refused for
-// having no point, then it has none, since `x` may be any float.
-fn own_grid_refusal<T: Ranked + Number>(
-  low: End<T>,
-  high: End<T>,
-  layout: Layout,
-  x: T,
-) -> GridRefusal? {
-  claim if succeeds and Interval.new(low, high) returns interval {
-    if not (is_finite(low) and is_finite(high)) {
-      result == :unbounded
-    } else if layout is :step(0, _) | :step(_, 0) | :parts(0) {
-      result == :zero
-    } else if is_too_fine(interval, interval.line(layout)) {
-      result == :too_fine
-    } else {
-      result is none or (result == :no_point and not is_point(interval, interval.line(layout), x))
-    }
-  }
-
-  interval = Interval.new(low, high)
-  _ = own_grid(interval, layout) catch refusal { return refusal }
-  none
-}
-
-// Its points are the permitted floats that a mark rounds to. It reports the same chance for each of
-// them, and none for any other float.
-fn own_grid_chance<T: Ranked + Number>(
-  interval: Interval<T>,
-  layout: Layout,
-  x: T,
-) -> (Probability, u64) {
-  claim if succeeds {
-    result.0.is_ratio(Int(is_point(interval, interval.line(layout), x)), result.1)
-  }
-
-  grid = own_grid(interval, layout)
-  (grid.probability(x), grid.count())
-}
-
-// Its step is the float nearest to its spacing, unless that's infinite or there's only one point.
-fn own_grid_step<T: Ranked + Number>(interval: Interval<T>, layout: Layout) -> (T?, u64) {
-  spec marks = interval.line(layout)
-  claim if succeeds and result.0 is some(step) {
-    result.1 > 1
-      and F64(step).is_finite()
-      and rounds_to<T>(marks.stride, marks.denominator, rank_of(step))
-  }
-
-  claim if succeeds and result.0 is none {
-    result.1 == 1 or rounds_to<T>(marks.stride, marks.denominator, T.infinite_rank)
-  }
-
-  grid = own_grid(interval, layout)
-  (grid.step(), grid.count())
-}
-
 // In every mode, each position below the count holds a float that has a chance, and a later
 // position holds a greater one. So there are at least `count()` such floats.
 fn positions_are_in_order<T: Ranked + Number>(sampler: Sampler<T>, i: u64, j: u64) -> Bool {
@@ -504,6 +406,123 @@ fn no_float_is_left_out<T: Ranked + Number>(sampler: Sampler<T>, x: T, position:
 
   found
 }
+
+// ## Marked grids
+
+// The claims below call a grid's marks `interval.line(layout)`. Those are the ones that were asked
+// for, as src/lines.stet defines them.
+fn marks_are_as_asked<T: Ranked + Number>(
+  low: End<T>,
+  high: End<T>,
+  layout: Layout,
+) -> Interval<T> {
+  claim if succeeds {
+    result.line(layout) == match layout {
+      :step(numerator, denominator) => line_by_step<T>(numerator, denominator)
+      :parts(n) => line_by_parts<T>(rank_of(float_at(low)), rank_of(float_at(high)), n)
+    }
+  }
+
+  Interval.new(low, high)
+}
+
+fn own_grid<T: Ranked + Number>(interval: Interval<T>, layout: Layout) -> Sampler<T>
+    fails GridRefusal {
+  claim if succeeds { result.interval == interval }
+
+  match layout {
+    :step(numerator, denominator) => interval.grid_by_step(numerator, denominator)
+    :parts(n) => interval.grid_by_parts(n)
+  }
+}
+
+spec fn is_point<T: Ranked + Number>(interval: Interval<T>, marks: Line, x: T) -> Bool {
+  interval.has(x) and is_hit<T>(marks, rank_of(x))
+}
+
+// Its points are the permitted floats that a mark rounds to. It reports the same chance for each of
+// them, and none for any other float.
+fn own_grid_chance<T: Ranked + Number>(
+  interval: Interval<T>,
+  layout: Layout,
+  x: T,
+) -> (Probability, u64) {
+  claim if succeeds {
+    result.0.is_ratio(Int(is_point(interval, interval.line(layout), x)), result.1)
+  }
+
+  grid = own_grid(interval, layout)
+  (grid.probability(x), grid.count())
+}
+
+// Whether the spacing is less than a gap between two neighboring permitted floats.
+spec fn is_too_fine<T: Ranked + Number>(interval: Interval<T>, marks: Line) -> Bool {
+  any rank in rank_of(interval.first())..rank_of(interval.last()) {
+    marks.stride < gap_after<T>(rank) * marks.denominator
+  }
+}
+
+// A grid by step or by parts is refused for the first reason that applies. If it's refused for
+// having no point, then it has none, since `x` may be any float.
+fn own_grid_refusal<T: Ranked + Number>(
+  low: End<T>,
+  high: End<T>,
+  layout: Layout,
+  x: T,
+) -> GridRefusal? {
+  claim if succeeds and Interval.new(low, high) returns interval {
+    if not (is_finite(low) and is_finite(high)) {
+      result == :unbounded
+    } else if layout is :step(0, _) | :step(_, 0) | :parts(0) {
+      result == :zero
+    } else if is_too_fine(interval, interval.line(layout)) {
+      result == :too_fine
+    } else {
+      result is none or (result == :no_point and not is_point(interval, interval.line(layout), x))
+    }
+  }
+
+  interval = Interval.new(low, high)
+  _ = own_grid(interval, layout) catch refusal { return refusal }
+  none
+}
+
+// Its step is the float nearest to its spacing, unless that's infinite or there's only one point.
+fn own_grid_step<T: Ranked + Number>(interval: Interval<T>, layout: Layout) -> (T?, u64) {
+  spec marks = interval.line(layout)
+  claim if succeeds and result.0 is some(step) {
+    result.1 > 1
+      and F64(step).is_finite()
+      and rounds_to<T>(marks.stride, marks.denominator, rank_of(step))
+  }
+
+  claim if succeeds and result.0 is none {
+    result.1 == 1 or rounds_to<T>(marks.stride, marks.denominator, T.infinite_rank)
+  }
+
+  grid = own_grid(interval, layout)
+  (grid.step(), grid.count())
+}
+
+// ## Panics
+
+fn reports_never_panic<T: Ranked + Number>(
+  low: End<T>,
+  high: End<T>,
+  mode: Mode,
+  x: T,
+  position: u64,
+) {
+  claim never panics
+
+  sampler = sampler_for(low, high, mode)
+  interval = sampler.interval
+  _ = (interval.count(), interval.has(x), interval.first(), interval.last())
+  _ = (sampler.count(), sampler.step(), sampler.probability(x), sampler.at(position))
+  _ = sampler.probability(x).nearest_float()
+}
+
+// ## Entry points
 
 fn for_format<T: Ranked + Number>(
   low: End<T>,
