@@ -106,7 +106,7 @@ fn count_is_right<T: Ranked + Number>(low: End<T>, high: End<T>) -> Bool {
   interval.count() == rest.count() + 1
 }
 
-pub type Mode = weighted(Rounding) | equally_likely | grid | by_step(u64, u64) | by_parts(u64)
+pub type Mode = weighted(Rounding) | equally_likely | grid | own_grid(Layout)
 
 fn sampler_for<T: Ranked + Number>(low: End<T>, high: End<T>, mode: Mode) -> Sampler<T> {
   claim if succeeds {
@@ -115,7 +115,7 @@ fn sampler_for<T: Ranked + Number>(low: End<T>, high: End<T>, mode: Mode) -> Sam
 
   // An interval that's accepted is only refused a mode that needs two finite ends, unless the
   // spacing is the caller's own.
-  claim if mode is not (:by_step(_, _) | :by_parts(_)) and Interval.new(low, high) returns _ {
+  claim if mode is not :own_grid(_) and Interval.new(low, high) returns _ {
     fails == (mode != :equally_likely and not (is_finite(low) and is_finite(high)))
   }
 
@@ -124,8 +124,7 @@ fn sampler_for<T: Ranked + Number>(low: End<T>, high: End<T>, mode: Mode) -> Sam
     :weighted(rounding) => interval.weighted(rounding)
     :equally_likely => interval.equally_likely()
     :grid => interval.grid()
-    :by_step(numerator, denominator) => interval.grid_by_step(numerator, denominator)
-    :by_parts(n) => interval.grid_by_parts(n)
+    :own_grid(layout) => own_grid(interval, layout)
   }
 }
 
@@ -524,80 +523,60 @@ fn reports_never_panic<T: Ranked + Number>(
 
 // ## Entry points
 
-fn for_format<T: Ranked + Number>(
+// A generic function is only proved for the types that it's called with. So `for_format` has to
+// call each promise above, and `for_f64` and `for_f32` call that with any inputs at all.
+pub data Inputs<T: Ranked + Number> {
   low: End<T>,
   high: End<T>,
+  center: T,
+  radius: T,
+  is_closed: Bool,
+  mode: Mode,
   x: T,
-  mode: Mode,
-  layout: Layout,
+  y: T,
   i: u64,
   j: u64,
-  edit bits: Bits,
-) {
+}
+
+pub fn for_f64(inputs: Inputs<F64>, edit bits: Bits) { for_format(inputs, edit bits) }
+pub fn for_f32(inputs: Inputs<F32>, edit bits: Bits) { for_format(inputs, edit bits) }
+
+// A refusal skips the calls after it, and this claim then says nothing of them. So the promises
+// about an interval come before any call that could refuse it a mode.
+fn for_format<T: Ranked + Number>(inputs: Inputs<T>, edit bits: Bits) {
   claim never panics
 
-  _ = interval_is_right(low, high, x)
-  _ = by_shorthand(low, high)
-  _ = count_is_right(low, high)
-  reports_never_panic(low, high, mode, x, i)
-  if mode is :weighted(rounding) {
-    _ = weighted_chance(low, high, rounding, x)
-    _ = weighted_count_is_right(low, high, rounding, x)
-  }
-
-  _ = equal_chance(Interval.new(low, high), x)
-  _ = grid_step(Interval.new(low, high), x)
-  _ = grid_chance(Interval.new(low, high), x)
-  _ = marks_are_as_asked(low, high, layout)
-  _ = own_grid_refusal(low, high, layout, x)
-  _ = own_grid_chance(Interval.new(low, high), layout, x)
-  _ = own_grid_step(Interval.new(low, high), layout)
-  _ = positions_are_in_order(sampler_for(low, high, mode), i, j)
-  _ = no_float_is_left_out(sampler_for(low, high, mode), x, i)
-  _ = chances_of_draws(sampler_for(low, high, mode), edit bits)
-  _ = draw_is_permitted(low, high, mode)
-  _ = draw_from_is_permitted(low, high, mode, edit bits)
-}
-
-// A generic function is proved for the types that it's called with.
-pub fn for_f64(
-  low: End<F64>,
-  high: End<F64>,
-  x: F64,
-  mode: Mode,
-  layout: Layout,
-  i: u64,
-  j: u64,
-  edit bits: Bits,
-) {
-  for_format(low, high, x, mode, layout, i, j, edit bits)
-}
-
-pub fn for_f32(
-  low: End<F32>,
-  high: End<F32>,
-  x: F32,
-  mode: Mode,
-  layout: Layout,
-  i: u64,
-  j: u64,
-  edit bits: Bits,
-) {
-  for_format(low, high, x, mode, layout, i, j, edit bits)
-}
-
-fn around_for_format<T: Ranked + Number>(center: T, radius: T, is_closed: Bool, x: T, y: T) {
-  claim never panics
-
+  Inputs { low, high, center, radius, is_closed, mode, x, y, i, j } = inputs
   _ = around_has(center, radius, is_closed, x)
   _ = around_is_ordinary(center, radius, is_closed)
   _ = around_has_exact_ends(center, radius, is_closed, x, y)
-}
 
-pub fn around_for_f64(center: F64, radius: F64, is_closed: Bool, x: F64, y: F64) {
-  around_for_format(center, radius, is_closed, x, y)
-}
+  _ = interval_is_right(low, high, x)
+  _ = count_is_right(low, high)
+  interval = by_shorthand(low, high)
+  match mode {
+    :weighted(rounding) => {
+      _ = weighted_chance(low, high, rounding, x)
+      _ = weighted_count_is_right(low, high, rounding, x)
+    }
+    :equally_likely => _ = equal_chance(interval, x)
+    :grid => {
+      _ = grid_step(interval, x)
+      _ = grid_chance(interval, x)
+    }
+    :own_grid(layout) => {
+      _ = marks_are_as_asked(low, high, layout)
+      _ = own_grid_refusal(low, high, layout, x)
+      _ = own_grid_chance(interval, layout, x)
+      _ = own_grid_step(interval, layout)
+    }
+  }
 
-pub fn around_for_f32(center: F32, radius: F32, is_closed: Bool, x: F32, y: F32) {
-  around_for_format(center, radius, is_closed, x, y)
+  sampler = sampler_for(low, high, mode)
+  reports_never_panic(low, high, mode, x, i)
+  _ = positions_are_in_order(sampler, i, j)
+  _ = no_float_is_left_out(sampler, x, i)
+  _ = chances_of_draws(sampler, edit bits)
+  _ = draw_is_permitted(low, high, mode)
+  _ = draw_from_is_permitted(low, high, mode, edit bits)
 }
