@@ -350,8 +350,6 @@ pub fn Sampler.at(self, position: u64) -> T? {
 // The float that's nearest to a grid's exact spacing. It's none for the other modes, for a single
 // point, and if it would be infinite.
 pub fn Sampler.step(self) -> T? {
-  claim never panics
-  claim terminates
   claim match @mode {
     :weighted(_) | :equal(_) => result is none
     :grid(plan) => result is some(step) and step.rank() == plan.step()

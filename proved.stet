@@ -505,16 +505,20 @@ fn own_grid_step<T: Ranked + Number>(interval: Interval<T>, layout: Layout) -> (
 
 // ## Panics
 
-fn reports_never_panic<T: Ranked + Number>(
-  low: End<T>,
-  high: End<T>,
-  mode: Mode,
-  x: T,
-  position: u64,
-) {
+// That a draw never panics is claimed under Draws. It may not end, since its bits could be rejected
+// forever.
+
+fn making_never_panics<T: Ranked + Number>(low: End<T>, high: End<T>, mode: Mode) -> Sampler<T> {
   claim never panics
 
-  sampler = sampler_for(low, high, mode)
+  sampler_for(low, high, mode)
+}
+
+// The claims above only speak of calls that return, and these calls always do.
+fn reports_return<T: Ranked + Number>(sampler: Sampler<T>, x: T, position: u64) {
+  claim never panics
+  claim terminates
+
   interval = sampler.interval
   _ = (interval.count(), interval.has(x), interval.first(), interval.last())
   _ = (sampler.count(), sampler.step(), sampler.probability(x), sampler.at(position))
@@ -572,8 +576,8 @@ fn for_format<T: Ranked + Number>(inputs: Inputs<T>, edit bits: Bits) {
     }
   }
 
-  sampler = sampler_for(low, high, mode)
-  reports_never_panic(low, high, mode, x, i)
+  sampler = making_never_panics(low, high, mode)
+  reports_return(sampler, x, i)
   _ = positions_are_in_order(sampler, i, j)
   _ = no_float_is_left_out(sampler, x, i)
   _ = chances_of_draws(sampler, edit bits)
