@@ -7,8 +7,8 @@ import big { exponents_add, power, power_of_two_is_shift }
 import ./choice { Choice }
 import ./ranks { Rank, Ranked }
 import ./spacing {
-  Scale, ceiling_steps, floor_steps, floor_steps_divides, is_within, missing_digits, rank_of,
-  significand_gives_value, widest_gap_is_at_an_end, widest_scale,
+  Scale, ceiling_steps, floor_steps, floor_steps_divides, has_no_wider_gap, missing_digits,
+  rank_of_significand, significand_gives_value, widest_gap_is_at_an_end, widest_scale,
 }
 import ./span { Span }
 import ./values { gap_after, value_of, values_increase }
@@ -65,7 +65,7 @@ pub inline fn Grid.rank_at(self, index: u64) -> Rank {
 // The rank of the float that's `steps` times 2^scale.
 inline fn rank_of_steps<T: Ranked>(steps: Int, scale: Scale) -> Rank {
   shift = missing_digits<T>(steps.abs(), scale)
-  steps.sign() * rank_of<T>(steps.abs() << shift, scale - shift)
+  steps.sign() * rank_of_significand<T>(steps.abs() << shift, scale - shift)
 }
 
 pub spec fn Grid.step_value(self) -> Int { power(2, @scale) }

@@ -47,13 +47,15 @@ pub fn MarkedGrid.new(marks: Marks<T>) -> MarkedGrid<T>? {
   Span { first, last, .. } = marks.span
 
   // Of the marks that round to the first float or to the last, only the innermost is kept.
-  start = max(first_reaching(marks, first), first_reaching(marks, first + 1) - 1)
-  end = min(first_reaching(marks, last + 1), first_reaching(marks, last) + 1)
+  start = max(run_start(marks, first), run_start(marks, first + 1) - 1)
+  end = min(run_start(marks, last + 1), run_start(marks, last) + 1)
   if start >= end { return none }
   MarkedGrid { marks, first_mark: start, points: Choice.new(u64(end - start)) }
 }
 
-fn first_reaching<T: Ranked>(marks: Marks<T>, rank: Rank) -> Int {
+// Where the run of marks that round to this rank starts. It fits in an Int, since the marks aren't
+// too fine.
+fn run_start<T: Ranked>(marks: Marks<T>, rank: Rank) -> Int {
   proved require marks.are_coarse(), marks.span.first <= rank <= marks.span.last + 1
 
   claim result == first_k<T>(marks.line(), rank) and result.abs() <= 1 << 56

@@ -9,7 +9,7 @@ import ./rounding {
   rounding_is_symmetric, rounds_between_thresholds, rounds_to, threshold_is_in_its_gap,
   threshold_of,
 }
-import ./spacing { Scale, exact_value, rank_of, significand_gives_value }
+import ./spacing { Scale, exact_value, rank_of_significand, significand_gives_value }
 import ./values { value_of }
 
 // The rank of the float that's nearest to numerator / denominator, which may be infinite.
@@ -41,7 +41,7 @@ fn nearest_magnitude<T: Ranked>(numerator: Nat, denominator: Nat) -> Rank {
   }
 
   half_gaps = halves.quotient.shr(scale).to_u64() else panic("it has at most 54 digits")
-  below = rank_of<T>(Int(half_gaps / 2), scale)
+  below = rank_of_significand<T>(Int(half_gaps / 2), scale)
   proof rounds_to_a_side<T>(numerator.value(), denominator.value(), scale, half_gaps, below)
   if half_gaps % 2 == 0 { return below }
   is_tie = halves.remainder.is_zero() and halves.quotient.low_bits(scale).is_zero()

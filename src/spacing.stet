@@ -31,11 +31,11 @@ pub fn widest_scale<T: Ranked>(low: Rank, high: Rank) -> Scale {
 
 // The rank of the float that's `significand` times 2^scale. Unless the scale is 0, the significand
 // has to have its leading 1 in place, which then carries into the exponent.
-pub inline fn rank_of<T: Ranked>(significand: Int, scale: Scale) -> Int {
+pub inline fn rank_of_significand<T: Ranked>(significand: Int, scale: Scale) -> Int {
   (scale << T.fraction_bits) + significand
 }
 
-// The opposite of `rank_of`, with the float's sign.
+// The opposite of `rank_of_significand`, with the float's sign.
 fn significand_of<T: Ranked>(rank: Rank, scale: Scale) -> Int {
   rank.sign() * (rank.abs() - (scale << T.fraction_bits))
 }
@@ -78,6 +78,6 @@ pub fn exact_value<T: Ranked>(rank: Rank) -> Integer {
 }
 
 // Whether no gap between this float and zero is wider than 2^scale.
-pub spec fn is_within<T: Ranked>(rank: Rank, scale: Scale) -> Bool {
+pub spec fn has_no_wider_gap<T: Ranked>(rank: Rank, scale: Scale) -> Bool {
   rank.abs() < T.infinite_rank and rank.abs() <= (scale + 2) << T.fraction_bits
 }

@@ -11,7 +11,7 @@ import ./probability { Probability, ratio }
 import ./ranks { Rank, Ranked }
 import ./shares { Reals, share, whole }
 import ./spacing {
-  Scale, ceiling_steps, exact_value, floor_steps, missing_digits, rank_of, widest_scale,
+  Scale, ceiling_steps, exact_value, floor_steps, missing_digits, rank_of_significand, widest_scale,
 }
 import ./span { Span }
 import ./values { values_increase }
@@ -85,7 +85,9 @@ inline fn choose_gap<T: Ranked, E>(
     prove (cell << width) + digits < 2 << T.fraction_bits
     cell = (cell << width) + Int(digits)
     scale -= width
-    if cell >= 1 << T.fraction_bits or scale == 0 { return rank_of<T>(cell, scale) ^ mirror }
+    if cell >= 1 << T.fraction_bits or scale == 0 {
+      return rank_of_significand<T>(cell, scale) ^ mirror
+    }
   }
 }
 

@@ -4,7 +4,7 @@ part of grid
 
 // A multiple of the step that's at most a float has at most that float's rank.
 proof fn steps_stay_below<T: Ranked>(steps: Int, rank: Rank, scale: Scale) {
-  require is_within<T>(rank, scale), steps.abs() <= 2 << T.fraction_bits
+  require has_no_wider_gap<T>(rank, scale), steps.abs() <= 2 << T.fraction_bits
   require steps <= floor_steps<T>(rank, scale)
 
   claim rank_of_steps<T>(steps, scale) <= rank by bits

@@ -26,7 +26,7 @@ pub proof fn significand_gives_value<T: Ranked>(rank: Rank, scale: Scale) {
 
 // `floor_steps` does divide the float's value, and round down.
 pub proof fn floor_steps_divides<T: Ranked>(rank: Rank, scale: Scale) {
-  require is_within<T>(rank, scale)
+  require has_no_wider_gap<T>(rank, scale)
 
   spec steps = floor_steps<T>(rank, scale)
   claim steps * power(2, scale) <= value_of<T>(rank) < (steps + 1) * power(2, scale)
