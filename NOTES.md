@@ -24,7 +24,7 @@
 - A weighted draw rounds to the nearest float by default. Rounded down or up, the included end that
   nothing rounds to has probability 0, unless it's the interval's only float.
 - An excluded end's share is drawn again, so it's spread over the other floats in proportion.
-- The default grid is the finest: the multiples of the widest gap between two neighboring permitted
+- The finest grid is the multiples of the widest gap between two neighboring permitted
   floats. An included end that isn't such a multiple isn't on it.
 - An interval of one float always draws it, in every mode that accepts the interval, and uses no bits.
   Its grid has no step.

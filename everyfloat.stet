@@ -8,7 +8,7 @@ pub module
 part src/attempts, src/generator, src/proofs/positions, src/terms
 
 import ./src/choice { Choice }
-import ./src/grid { Grid }
+import ./src/finest_grid { FinestGrid }
 import ./src/lines { Line, is_hit }
 import ./src/marked_grid { MarkedGrid }
 import ./src/marks { Layout, Marks, line_of }
@@ -51,7 +51,7 @@ Unbounded is Shown {
   }
 }
 
-// Why a grid with a spacing of your own is refused. It's the first of these that applies.
+// Why a marked grid is refused. It's the first of these that applies.
 pub type GridRefusal = unbounded | zero | too_fine | no_point
 
 GridRefusal is Shown {
@@ -186,36 +186,36 @@ pub fn Interval.equally_likely(self) -> Sampler<T> {
   Sampler { interval: self, mode: :equal(Choice.new(@count())) }
 }
 
-// Makes every point of an evenly spaced grid equally likely. The step is the widest gap between two
-// neighboring permitted floats, and the points are its permitted multiples. So [0, 1) has the usual
-// 2^53 points, and an end that's not a multiple of the step is never drawn.
+// Makes every point of the *finest grid* equally likely. Its step is the widest gap between two
+// neighboring permitted floats, and its points are the permitted multiples of that. So [0, 1) has
+// the usual 2^53 points, and an end that's not a multiple of the step is never drawn.
 pub fn Interval.grid(self) -> Sampler<T> fails Unbounded {
   claim if succeeds { result.interval == self }
 
   if not @span.is_bounded() { fail Unbounded {} }
   if @span.first == @span.last { return @equally_likely() }
-  Sampler { interval: self, mode: :grid(Grid.new(@span)) }
+  Sampler { interval: self, mode: :finest_grid(FinestGrid.new(@span)) }
 }
 
-// Makes a grid from the whole multiples of numerator / denominator. Each is rounded once to the
-// nearest float, and the results that the interval permits are the points, all equally likely. So
-// by step 1/10, [0.1, 0.3] has 0.1, 0.2 and 0.3.
+// Makes a *marked grid*, whose marks are the whole multiples of numerator / denominator. Each is
+// rounded once to the nearest float, and the results that the interval permits are the points, all
+// equally likely. So by step 1/10, [0.1, 0.3] has 0.1, 0.2 and 0.3.
 pub fn Interval.grid_by_step(self, numerator: u64, denominator: u64) -> Sampler<T>
     fails GridRefusal {
   claim if succeeds { result.interval == self }
 
-  @grid_of(:step(numerator, denominator))
+  @marked_grid(:step(numerator, denominator))
 }
 
-// The same, from the n + 1 real numbers that cut the interval into n equal parts. They run from its
-// low end to its high one, whether or not those are included.
+// Makes a marked grid from the n + 1 real numbers that cut the interval into n equal parts. They
+// run from its low end to its high one, whether or not those are included.
 pub fn Interval.grid_by_parts(self, n: u64) -> Sampler<T> fails GridRefusal {
   claim if succeeds { result.interval == self }
 
-  @grid_of(:parts(n))
+  @marked_grid(:parts(n))
 }
 
-fn Interval.grid_of(self, layout: Layout) -> Sampler<T> fails GridRefusal {
+fn Interval.marked_grid(self, layout: Layout) -> Sampler<T> fails GridRefusal {
   claim if succeeds { result.interval == self }
   claim if succeeds {
     every rank in @span.first..=@span.last {
@@ -233,7 +233,7 @@ fn Interval.grid_of(self, layout: Layout) -> Sampler<T> fails GridRefusal {
 
   if marks.are_too_fine() { fail :too_fine }
   plan = MarkedGrid.new(marks) else fail :no_point
-  Sampler { interval: self, mode: :marked(plan) }
+  Sampler { interval: self, mode: :marked_grid(plan) }
 }
 
 // ## Draws
@@ -243,11 +243,15 @@ pub type Sampler<T: Ranked> { pub readonly interval: Interval<T>, mode: Mode<T> 
   claim match @mode {
     :weighted(plan) => plan.span == @interval.span
     :equal(choice) => choice.count == @interval.span.count()
-    :grid(plan) => plan.span == @interval.span
-    :marked(plan) => plan.marks.span == @interval.span
+    :finest_grid(plan) => plan.span == @interval.span
+    :marked_grid(plan) => plan.marks.span == @interval.span
   }
 
-type Mode<T: Ranked> = weighted(Weighted<T>) | equal(Choice) | grid(Grid<T>) | marked(MarkedGrid<T>)
+type Mode<T: Ranked> =
+  | weighted(Weighted<T>)
+  | equal(Choice)
+  | finest_grid(FinestGrid<T>)
+  | marked_grid(MarkedGrid<T>)
 
 // Draws a float, with bits from a generator that returns a u64 of 64 random bits at each call. One
 // that returns a narrower type doesn't compile. Most draws call it once, and the bits that are left
@@ -313,8 +317,8 @@ pub fn Sampler.probability(self, x: T) -> Probability {
   match @mode {
     :weighted(plan) => plan.probability(rank)
     :equal(choice) => one_in(choice.count)
-    :grid(plan) => if plan.has(rank) { one_in(plan.count()) } else { impossible() }
-    :marked(plan) => if plan.has(rank) { one_in(plan.count()) } else { impossible() }
+    :finest_grid(plan) => if plan.has(rank) { one_in(plan.count()) } else { impossible() }
+    :marked_grid(plan) => if plan.has(rank) { one_in(plan.count()) } else { impossible() }
   }
 }
 
@@ -325,8 +329,8 @@ pub fn Sampler.count(self) -> u64 {
   match @mode {
     :weighted(plan) => plan.count()
     :equal(choice) => choice.count
-    :grid(plan) => plan.count()
-    :marked(plan) => plan.count()
+    :finest_grid(plan) => plan.count()
+    :marked_grid(plan) => plan.count()
   }
 }
 
@@ -342,8 +346,8 @@ pub fn Sampler.at(self, position: u64) -> T? {
   T.from_rank(match @mode {
     :weighted(plan) => plan.rank_at(position)
     :equal(_) => @interval.span.rank_at(position)
-    :grid(plan) => plan.rank_at(position)
-    :marked(plan) => plan.rank_at(position)
+    :finest_grid(plan) => plan.rank_at(position)
+    :marked_grid(plan) => plan.rank_at(position)
   })
 }
 
@@ -352,8 +356,8 @@ pub fn Sampler.at(self, position: u64) -> T? {
 pub fn Sampler.step(self) -> T? {
   claim match @mode {
     :weighted(_) | :equal(_) => result is none
-    :grid(plan) => result is some(step) and step.rank() == plan.step()
-    :marked(plan) => if result is some(step) {
+    :finest_grid(plan) => result is some(step) and step.rank() == plan.step()
+    :marked_grid(plan) => if result is some(step) {
       step.rank() is some(rank) and plan.has_step(rank)
     } else {
       plan.has_step(none)
@@ -362,7 +366,7 @@ pub fn Sampler.step(self) -> T? {
 
   match @mode {
     :weighted(_) | :equal(_) => none
-    :grid(plan) => T.from_rank(plan.step())
-    :marked(plan) => T.from_rank(try plan.step())
+    :finest_grid(plan) => T.from_rank(plan.step())
+    :marked_grid(plan) => T.from_rank(try plan.step())
   }
 }

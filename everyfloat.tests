@@ -106,15 +106,21 @@ fn points_around<T: Ranked + Number>(center: T) -> List<Point> {
   List.filled_by(ranks.size, i => Point { rank: ranks[i], value: Int(values[i] / unit) })
 }
 
-type Way = weighted(Rounding) | equal | grid
+type Way = weighted(Rounding) | equal | finest_grid
 
-const ways: List<Way> = [:weighted(:nearest), :weighted(:down), :weighted(:up), :equal, :grid]
+const ways: List<Way> = [
+  :weighted(:nearest),
+  :weighted(:down),
+  :weighted(:up),
+  :equal,
+  :finest_grid,
+]
 
 fn sampler_of<T: Ranked>(interval: Interval<T>, way: Way) -> Sampler<T> {
   match way {
     :weighted(rounding) => interval.weighted(rounding)
     :equal => interval.equally_likely()
-    :grid => interval.grid()
+    :finest_grid => interval.grid()
   }
 }
 
@@ -123,7 +129,7 @@ fn model(example: Example, way: Way) -> Map<Int, Int> {
   match way {
     :weighted(rounding) if example.permitted().size > 1 => rounded_reals(example, rounding)
     :weighted(_) | :equal => Map.of(example.permitted(), point => (point.rank, 1))
-    :grid => Map.of(grid_points(example.permitted()), point => (point.rank, 1))
+    :finest_grid => Map.of(grid_points(example.permitted()), point => (point.rank, 1))
   }
 }
 

@@ -7,7 +7,7 @@ import big { exponents_add, power, power_of_two_is_shift }
 import ./everyfloat {
   Bits, End, GridRefusal, Interval, Probability, Refusal, Rounding, Sampler, positions_increase,
 }
-import ./src/grid { multiples_between }
+import ./src/finest_grid { multiples_between }
 import ./src/lines { Line, is_hit, line_by_parts, line_by_step, one }
 import ./src/marks { Layout }
 import ./src/ranks { Ranked }
@@ -106,16 +106,16 @@ fn count_is_right<T: Ranked + Number>(low: End<T>, high: End<T>) -> Bool {
   interval.count() == rest.count() + 1
 }
 
-pub type Mode = weighted(Rounding) | equally_likely | grid | own_grid(Layout)
+pub type Mode = weighted(Rounding) | equally_likely | finest_grid | marked_grid(Layout)
 
 fn sampler_for<T: Ranked + Number>(low: End<T>, high: End<T>, mode: Mode) -> Sampler<T> {
   claim if succeeds {
     Interval.new(low, high) returns interval and result.interval == interval
   }
 
-  // An interval that's accepted is only refused a mode that needs two finite ends, unless the
-  // spacing is the caller's own.
-  claim if mode is not :own_grid(_) and Interval.new(low, high) returns _ {
+  // An interval that's accepted is only refused a mode that needs two finite ends, unless it's a
+  // marked grid, which has refusals of its own.
+  claim if mode is not :marked_grid(_) and Interval.new(low, high) returns _ {
     fails == (mode != :equally_likely and not (is_finite(low) and is_finite(high)))
   }
 
@@ -123,8 +123,8 @@ fn sampler_for<T: Ranked + Number>(low: End<T>, high: End<T>, mode: Mode) -> Sam
   match mode {
     :weighted(rounding) => interval.weighted(rounding)
     :equally_likely => interval.equally_likely()
-    :grid => interval.grid()
-    :own_grid(layout) => own_grid(interval, layout)
+    :finest_grid => interval.grid()
+    :marked_grid(layout) => marked_grid(interval, layout)
   }
 }
 
@@ -338,8 +338,8 @@ fn weighted_count_is_right<T: Ranked + Number>(
   sampler.count() == drawable.count() and sampler.probability(x).is_zero() != drawable.has(x)
 }
 
-// A grid's step is the widest gap between two neighboring permitted floats.
-fn grid_step<T: Ranked + Number>(interval: Interval<T>, x: T) -> T? {
+// The finest grid's step is the widest gap between two neighboring permitted floats.
+fn finest_grid_step<T: Ranked + Number>(interval: Interval<T>, x: T) -> T? {
   spec first = rank_of(interval.first())
   spec last = rank_of(interval.last())
   claim if succeeds { (result is none) == (first == last) }
@@ -354,9 +354,9 @@ fn grid_step<T: Ranked + Number>(interval: Interval<T>, x: T) -> T? {
   interval.grid().step()
 }
 
-// A grid counts the multiples of its step that lie in the interval. It reports the same chance for
-// each of them, and none for any other float. If it has no step, it has the interval's one float.
-fn grid_chance<T: Ranked + Number>(interval: Interval<T>, x: T) -> Probability {
+// It counts the multiples of its step that lie in the interval. It reports the same chance for each
+// of them, and none for any other float. If it has no step, it has the interval's one float.
+fn finest_grid_chance<T: Ranked + Number>(interval: Interval<T>, x: T) -> Probability {
   claim if succeeds and interval.grid() returns grid {
     if grid.step() is some(step) {
       grid.count()
@@ -425,7 +425,7 @@ fn marks_are_as_asked<T: Ranked + Number>(
   Interval.new(low, high)
 }
 
-fn own_grid<T: Ranked + Number>(interval: Interval<T>, layout: Layout) -> Sampler<T>
+fn marked_grid<T: Ranked + Number>(interval: Interval<T>, layout: Layout) -> Sampler<T>
     fails GridRefusal {
   claim if succeeds { result.interval == interval }
 
@@ -439,9 +439,9 @@ spec fn is_point<T: Ranked + Number>(interval: Interval<T>, marks: Line, x: T) -
   interval.has(x) and is_hit<T>(marks, rank_of(x))
 }
 
-// Its points are the permitted floats that a mark rounds to. It reports the same chance for each of
-// them, and none for any other float.
-fn own_grid_chance<T: Ranked + Number>(
+// A marked grid's points are the permitted floats that a mark rounds to. It reports the same chance
+// for each of them, and none for any other float.
+fn marked_grid_chance<T: Ranked + Number>(
   interval: Interval<T>,
   layout: Layout,
   x: T,
@@ -450,7 +450,7 @@ fn own_grid_chance<T: Ranked + Number>(
     result.0.is_ratio(Int(is_point(interval, interval.line(layout), x)), result.1)
   }
 
-  grid = own_grid(interval, layout)
+  grid = marked_grid(interval, layout)
   (grid.probability(x), grid.count())
 }
 
@@ -461,9 +461,9 @@ spec fn is_too_fine<T: Ranked + Number>(interval: Interval<T>, marks: Line) -> B
   }
 }
 
-// A grid by step or by parts is refused for the first reason that applies. If it's refused for
-// having no point, then it has none, since `x` may be any float.
-fn own_grid_refusal<T: Ranked + Number>(
+// It's refused for the first reason that applies. If that's for having no point, then it has none,
+// since `x` may be any float.
+fn marked_grid_refusal<T: Ranked + Number>(
   low: End<T>,
   high: End<T>,
   layout: Layout,
@@ -482,12 +482,12 @@ fn own_grid_refusal<T: Ranked + Number>(
   }
 
   interval = Interval.new(low, high)
-  _ = own_grid(interval, layout) catch refusal { return refusal }
+  _ = marked_grid(interval, layout) catch refusal { return refusal }
   none
 }
 
 // Its step is the float nearest to its spacing, unless that's infinite or there's only one point.
-fn own_grid_step<T: Ranked + Number>(interval: Interval<T>, layout: Layout) -> (T?, u64) {
+fn marked_grid_step<T: Ranked + Number>(interval: Interval<T>, layout: Layout) -> (T?, u64) {
   spec marks = interval.line(layout)
   claim if succeeds and result.0 is some(step) {
     result.1 > 1
@@ -499,7 +499,7 @@ fn own_grid_step<T: Ranked + Number>(interval: Interval<T>, layout: Layout) -> (
     result.1 == 1 or rounds_to<T>(marks.stride, marks.denominator, T.infinite_rank)
   }
 
-  grid = own_grid(interval, layout)
+  grid = marked_grid(interval, layout)
   (grid.step(), grid.count())
 }
 
@@ -564,15 +564,15 @@ fn for_format<T: Ranked + Number>(inputs: Inputs<T>, edit bits: Bits) {
       _ = weighted_count_is_right(low, high, rounding, x)
     }
     :equally_likely => _ = equal_chance(interval, x)
-    :grid => {
-      _ = grid_step(interval, x)
-      _ = grid_chance(interval, x)
+    :finest_grid => {
+      _ = finest_grid_step(interval, x)
+      _ = finest_grid_chance(interval, x)
     }
-    :own_grid(layout) => {
+    :marked_grid(layout) => {
       _ = marks_are_as_asked(low, high, layout)
-      _ = own_grid_refusal(low, high, layout, x)
-      _ = own_grid_chance(interval, layout, x)
-      _ = own_grid_step(interval, layout)
+      _ = marked_grid_refusal(low, high, layout, x)
+      _ = marked_grid_chance(interval, layout, x)
+      _ = marked_grid_step(interval, layout)
     }
   }
 

@@ -30,7 +30,7 @@ inline fn Sampler.attempt<T: Ranked, E>(self, read_bits: fn(Width) -> u64 fails 
   match @mode {
     :weighted(plan) => plan.attempt(read_bits)
     :equal(choice) => @interval.span.rank_at(try choice.attempt(read_bits))
-    :grid(plan) => plan.attempt(read_bits)
-    :marked(plan) => plan.attempt(read_bits)
+    :finest_grid(plan) => plan.attempt(read_bits)
+    :marked_grid(plan) => plan.attempt(read_bits)
   }
 }

@@ -1,4 +1,4 @@
-// A grid whose points are the permitted floats that some marks round to.
+// A marked grid, by step or by parts. Its points are the permitted floats that its marks round to.
 //
 // The marks are at least as far apart as the floats, so no two of them round to the same float,
 // except at the ends. There the gap outside the interval may be wider than any inside it. So each

@@ -17,8 +17,8 @@ spec fn Sampler.reaches(self, rank: Int) -> Bool {
   match @mode {
     :weighted(plan) => plan.is_reachable(rank)
     :equal(_) => true
-    :grid(plan) => plan.is_point(rank)
-    :marked(plan) => plan.is_point(rank)
+    :finest_grid(plan) => plan.is_point(rank)
+    :marked_grid(plan) => plan.is_point(rank)
   }
 }
 
@@ -33,8 +33,8 @@ spec fn Sampler.is_at(self, position: Int, rank: Int) -> Bool {
   0 <= position < @count() and @interval.span.has(rank) and match @mode {
     :weighted(plan) => rank == plan.lowest() + position
     :equal(_) => rank == @interval.span.first + position
-    :grid(plan) => plan.is_point_at(position, rank)
-    :marked(plan) => plan.is_point_at(position, rank)
+    :finest_grid(plan) => plan.is_point_at(position, rank)
+    :marked_grid(plan) => plan.is_point_at(position, rank)
   }
 }
 

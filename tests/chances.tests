@@ -57,7 +57,7 @@ fn expect_equal<T: Format + Number>(interval: Interval<T>, floats: [T]) {
   }
 }
 
-fn expect_grid<T: Format + Number>(interval: Interval<T>, floats: [T]) {
+fn expect_finest_grid<T: Format + Number>(interval: Interval<T>, floats: [T]) {
   (first, last, sampler) = (interval.first(), interval.last(), interval.grid())
   step = widest_gap(interval)
   count = floor_div(units(F64(last)), step).sub(ceiling_div(units(F64(first)), step)).add_int(1)
@@ -87,7 +87,7 @@ fn expect_reports<T: Format + Number>(low: T, high: T, edit rng: random.Rng) {
     }
 
     expect_equal(interval, floats)
-    expect_grid(interval, floats)
+    expect_finest_grid(interval, floats)
   }
 }
 

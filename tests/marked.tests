@@ -1,4 +1,4 @@
-// Known grids with a spacing of the caller's own.
+// Known marked grids, by step and by parts.
 import everyfloat { Bits, Format, GridRefusal, Interval, OutOfBits, Sampler }
 import ./support/generators { unplugged }
 

@@ -1,5 +1,5 @@
-// Grids by step and by parts on real intervals, with too many points to list. They're compared with
-// a model in big integers, at their ends, around zero and at random positions.
+// Marked grids on real intervals, with too many points to list. They're compared with a model in
+// big integers, at their ends, around zero and at random positions.
 import big { Integer }
 import everyfloat { Format, GridRefusal, Interval, Sampler }
 import random

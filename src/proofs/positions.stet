@@ -15,8 +15,8 @@ internal proof fn positions_increase<T: Ranked>(
 
   match sampler.mode {
     :weighted(_) | :equal(_) => {}
-    :grid(plan) => grid.points_increase(plan, i, a, j, b)
-    :marked(plan) => marked_grid.points_increase(plan, i, a, j, b)
+    :finest_grid(plan) => finest_grid.points_increase(plan, i, a, j, b)
+    :marked_grid(plan) => marked_grid.points_increase(plan, i, a, j, b)
   }
 }
 
@@ -31,7 +31,7 @@ internal spec fn Sampler.position_of(self, x: T) -> Int {
   match @mode {
     :weighted(plan) => rank - plan.lowest()
     :equal(_) => rank - @interval.span.first
-    :grid(plan) => plan.index_of(rank)
-    :marked(plan) => plan.index_of(rank)
+    :finest_grid(plan) => plan.index_of(rank)
+    :marked_grid(plan) => plan.index_of(rank)
   }
 }

@@ -1,3 +1,4 @@
+// The finest grid.
 import everyfloat { Format, Interval, Unbounded }
 import random
 

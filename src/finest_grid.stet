@@ -1,7 +1,7 @@
 // The finest evenly spaced grid whose points are all permitted floats. Its step is the widest gap
 // between two of those floats, and its points are the multiples of that step.
 
-part proofs/grid
+part proofs/finest_grid
 
 import big { exponents_add, power, power_of_two_is_shift }
 import ./choice { Choice }
@@ -15,7 +15,7 @@ import ./values { gap_after, value_of, values_increase }
 import ./words { Width }
 
 // The step is 2^scale, and the lowest point is `first_point` steps from zero.
-pub type Grid<T: Ranked> {
+pub type FinestGrid<T: Ranked> {
   pub readonly span: Span<T>,
   scale: Scale,
   first_point: Int,
@@ -29,7 +29,7 @@ pub type Grid<T: Ranked> {
   claim -(2 << T.fraction_bits) <= @first_point
   claim @first_point + @points.count - 1 <= 2 << T.fraction_bits
 
-pub fn Grid.new(span: Span<T>) -> Grid<T> {
+pub fn FinestGrid.new(span: Span<T>) -> FinestGrid<T> {
   require span.first < span.last
 
   scale = widest_scale<T>(span.first, span.last)
@@ -37,11 +37,11 @@ pub fn Grid.new(span: Span<T>) -> Grid<T> {
   points = Choice.new(u64(floor_steps<T>(span.last, scale) - first_point + 1))
   proof floor_steps_divides<T>(span.last, scale)
   proof floor_steps_divides<T>(-span.first, scale)
-  Grid { span, scale, first_point, points }
+  FinestGrid { span, scale, first_point, points }
 }
 
 // Returns the rank of a point, or none if the bits were rejected.
-pub inline fn Grid.attempt<T: Ranked, E>(self, read_bits: fn(Width) -> u64 fails E) -> Rank?
+pub inline fn FinestGrid.attempt<T: Ranked, E>(self, read_bits: fn(Width) -> u64 fails E) -> Rank?
     fails E {
   claim if succeeds and result is some(rank) { @span.has(rank) }
   claim if succeeds and result is some(rank) { @is_point(rank) }
@@ -50,7 +50,7 @@ pub inline fn Grid.attempt<T: Ranked, E>(self, read_bits: fn(Width) -> u64 fails
 }
 
 // The rank of the point that has `index` others below it.
-pub inline fn Grid.rank_at(self, index: u64) -> Rank {
+pub inline fn FinestGrid.rank_at(self, index: u64) -> Rank {
   require index < @points.count
 
   claim @span.has(result) and @is_point(result) and @is_point_at(index, result)
@@ -68,22 +68,22 @@ inline fn rank_of_steps<T: Ranked>(steps: Int, scale: Scale) -> Rank {
   steps.sign() * rank_of_significand<T>(steps.abs() << shift, scale - shift)
 }
 
-pub spec fn Grid.step_value(self) -> Int { power(2, @scale) }
+pub spec fn FinestGrid.step_value(self) -> Int { power(2, @scale) }
 
 // Whether this is the rank of the point that has `index` others below it.
-pub spec fn Grid.is_point_at(self, index: Int, rank: Int) -> Bool {
+pub spec fn FinestGrid.is_point_at(self, index: Int, rank: Int) -> Bool {
   opaque
 
   value_of<T>(rank) == (@first_point + index) * @step_value()
 }
 
-pub spec fn Grid.is_point(self, rank: Int) -> Bool {
+pub spec fn FinestGrid.is_point(self, rank: Int) -> Bool {
   opaque
 
   value_of<T>(rank) % @step_value() == 0
 }
 
-pub fn Grid.count(self) -> u64 {
+pub fn FinestGrid.count(self) -> u64 {
   claim result
     == multiples_between(value_of<T>(@span.first), value_of<T>(@span.last), @step_value())
 
@@ -100,7 +100,7 @@ pub spec fn multiples_between(low: Int, high: Int, step: Int) -> Int {
   if step <= 0 { 0 } else { high.floor_div(step) + (-low).floor_div(step) + 1 }
 }
 
-pub fn Grid.step(self) -> Rank {
+pub fn FinestGrid.step(self) -> Rank {
   claim value_of<T>(result) == @step_value() and 0 < result < T.infinite_rank
   claim every rank in @span.first..@span.last { gap_after<T>(rank) <= value_of<T>(result) } by {
     widest_gap_is_at_an_end<T>(@span.first, @span.last, rank, @scale)
@@ -115,7 +115,7 @@ pub fn Grid.step(self) -> Rank {
 }
 
 // Whether a permitted float is a point of the grid.
-pub fn Grid.has(self, rank: Rank) -> Bool {
+pub fn FinestGrid.has(self, rank: Rank) -> Bool {
   require -T.infinite_rank < rank < T.infinite_rank
 
   claim if @span.has(rank) { result == @is_point(rank) } by {

@@ -1,6 +1,6 @@
-// Lemmas for the grid's claims.
+// Lemmas for the finest grid's claims.
 
-part of grid
+part of finest_grid
 
 // A multiple of the step that's at most a float has at most that float's rank.
 proof fn steps_stay_below<T: Ranked>(steps: Int, rank: Rank, scale: Scale) {
@@ -30,7 +30,7 @@ proof fn steps_give_value<T: Ranked>(steps: Int, scale: Scale) {
   }
 }
 
-pub proof fn points_increase<T: Ranked>(grid: Grid<T>, i: Int, a: Int, j: Int, b: Int) {
+pub proof fn points_increase<T: Ranked>(grid: FinestGrid<T>, i: Int, a: Int, j: Int, b: Int) {
   require grid.is_point_at(i, a), grid.is_point_at(j, b)
 
   claim (i < j) == (a < b)
@@ -39,7 +39,7 @@ pub proof fn points_increase<T: Ranked>(grid: Grid<T>, i: Int, a: Int, j: Int, b
 }
 
 // Every point is one of those that are counted.
-pub spec fn Grid.index_of(self, rank: Int) -> Int {
+pub spec fn FinestGrid.index_of(self, rank: Int) -> Int {
   opaque
 
   require @span.has(rank), @is_point(rank)
