@@ -8,12 +8,12 @@ import ./everyfloat {
   Bits, End, GridRefusal, Interval, Probability, Refusal, Rounding, Sampler, positions_increase,
 }
 import ./src/finest_grid { multiples_between }
-import ./src/lines { Line, is_hit, line_by_parts, line_by_step, one }
+import ./src/lines { Line, is_hit, line_by_parts, line_by_step }
 import ./src/marks { Layout }
 import ./src/ranks { Ranked }
 import ./src/rounding { rounds_to }
 import ./src/shares { Reals, all_shares, share, shares_make_the_whole, whole }
-import ./src/values { gap_after, same_order, value_of }
+import ./src/values { gap_after, one, same_order, value_of }
 
 // ## Terms that several sections use
 

@@ -1,17 +1,12 @@
 // Which marks a caller asks for, and which floats they round to. This is only for claims. It shares
 // no code with marks.stet.
-import big { power }
+import ./integers { Whole }
 import ./ranks { Ranked }
 import ./rounding { rounds_to }
-import ./values { value_of }
+import ./values { one, value_of }
 
 // Mark k is (origin + k * stride) / denominator. If there's a last k, the first is 0.
 pub spec data Line { origin: Int, stride: Int, denominator: Int, last_k: Int? }
-
-// What the float 1 is worth. proved.stet checks this.
-pub spec fn one<T: Ranked>() -> Int {
-  power(2, T.infinite_rank / (2 << T.fraction_bits) - 1 + T.fraction_bits)
-}
 
 pub spec fn line_by_step<T: Ranked>(numerator: Int, denominator: Int) -> Line {
   Line { origin: 0, stride: numerator * one<T>(), denominator, last_k: none }
@@ -22,9 +17,6 @@ pub spec fn line_by_parts<T: Ranked>(low: Int, high: Int, n: Int) -> Line {
   stride = value_of<T>(high) - value_of<T>(low)
   Line { origin: value_of<T>(low) * n, stride, denominator: n, last_k: n }
 }
-
-// A whole number of any size, where `any k: Int` would only cover 64 bits.
-pub spec data Whole { value: Int }
 
 pub spec fn Line.has(self, k: Int) -> Bool {
   if @last_k is some(n) { 0 <= k <= n } else { true }

@@ -5,8 +5,9 @@
 part proofs/marks
 
 import big { Integer, Nat, exponents_add, power }
-import ./lines { Line, Whole, is_hit, line_by_parts, line_by_step, mark_rounds_to }
-import ./nearest { nearest_rank, threshold, times }
+import ./integers { Whole, ceiling, ceiling_div, times }
+import ./lines { Line, is_hit, line_by_parts, line_by_step, mark_rounds_to }
+import ./nearest { nearest_rank, threshold }
 import ./ranks { Rank, Ranked }
 import ./rounding {
   rounds_between_thresholds, rounds_to, threshold_is_in_its_gap, threshold_of, thresholds_increase,
@@ -137,20 +138,4 @@ pub fn Marks.hit(self, rank: Rank) -> Bool {
 
   proof hit_by_its_run(self, rank)
   @first_reaching(rank).compare(@first_reaching(rank + 1)) < 0
-}
-
-// Integer's own divisions recurse, so they couldn't be shown not to cause a panic.
-fn ceiling_div(n: Integer, divisor: Nat) -> Integer {
-  require not divisor.is_zero()
-
-  claim result.value() == ceiling(n.value(), divisor.value())
-
-  division = n.magnitude.long_div_rem(divisor) else panic("the divisor isn't 0")
-  proof ceiling_by_magnitude(n.magnitude.value(), divisor.value())
-  rounds_up = not n.negative and not division.remainder.is_zero()
-  Integer.from_sign_and_magnitude(n.negative, division.quotient).add_int(Int(rounds_up))
-}
-
-spec fn ceiling(n: Int, divisor: Int) -> Int {
-  if divisor > 0 { n.ceil_div(divisor) } else { 0 }
 }

@@ -4,6 +4,7 @@
 part proofs/nearest
 
 import big { Integer, Nat, exponents_add, power, power_of_two_is_monotonic, power_of_two_is_shift }
+import ./integers { times }
 import ./ranks { Rank, Ranked }
 import ./rounding {
   rounding_is_symmetric, rounds_between_thresholds, rounds_to, threshold_is_in_its_gap,
@@ -56,12 +57,4 @@ pub fn threshold<T: Ranked>(rank: Rank, denominator: u64) -> Integer {
 
   twice_middle = exact_value<T>(rank - 1).add(exact_value<T>(rank))
   times(twice_middle, denominator).add_int(Int(rank % 2 != 0))
-}
-
-// `Integer.mul` recurses, so it couldn't be shown not to cause a panic.
-pub fn times(n: Integer, factor: u64) -> Integer {
-  claim result.value() == n.value() * factor
-
-  if Int.of(factor) is some(small) { return n.mul_int(small) }
-  n.shl(63).add(n.mul_int(Int(factor - (1 << 63))))
 }

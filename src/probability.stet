@@ -3,24 +3,22 @@
 part proofs/probability
 
 import big { Nat }
-import ./lines { one }
+import ./integers { Whole, common_factor, divided, gcd }
 import ./nearest { nearest_rank }
 import ./ranks { Ranked }
 import ./rounding { rounds_to }
 import ./spacing { scale_of_one }
+import ./values { one }
 
 // An exact chance, as a fraction in lowest terms. It prints as "3/8".
 pub type Probability { pub readonly numerator: Nat, pub readonly denominator: Nat }
   where not denominator.is_zero()
   claim is_reduced(@numerator.value(), @denominator.value())
 
-// A whole number of any size, where `every factor: Int` would only cover 64 bits.
-spec data Factor { value: Int }
-
 spec fn is_reduced(a: Int, b: Int) -> Bool {
   opaque
 
-  every factor: Factor {
+  every factor: Whole {
     factor.value <= 1 or a % factor.value != 0 or b % factor.value != 0
   }
 }
@@ -46,39 +44,6 @@ pub fn ratio(part: Nat, whole: Nat) -> Probability {
   common = common_factor(whole, part)
   proof dividing_by_gcd_reduces(whole.value(), part.value())
   Probability { numerator: divided(part, common), denominator: divided(whole, common) }
-}
-
-// The greatest common divisor, by Euclid's algorithm. `Nat.gcd` claims nothing of its result, and
-// `div_rem` recurses, so neither could be shown not to cause a panic.
-fn common_factor(a: Nat, b: Nat) -> Nat {
-  claim terminates
-  claim result.value() == gcd(a.value(), b.value())
-
-  var dividend = copy a, divisor = copy b
-  loop {
-    invariant gcd(dividend.value(), divisor.value()) == gcd(a.value(), b.value())
-    decreases divisor.value()
-
-    division = dividend.long_div_rem(divisor) else return dividend
-    dividend = replace(edit divisor, take division.remainder)
-  }
-}
-
-spec fn gcd(a: Int, b: Int) -> Int {
-  require a >= 0, b >= 0
-  decreases b
-
-  claim result >= 0
-  claim if a > 0 or b > 0 { result > 0 and a % result == 0 and b % result == 0 }
-
-  if b == 0 { a } else { gcd(b, a % b) }
-}
-
-fn divided(n: Nat, divisor: Nat) -> Nat {
-  require not divisor.is_zero()
-
-  division = n.long_div_rem(divisor) else panic("the divisor isn't 0")
-  division.quotient
 }
 
 // Returns the chance 1 in `count`.

@@ -1,6 +1,6 @@
 // What each float is worth, as IEEE 754 defines it. This is only for claims. It shares just
-// `fraction_bits` with the code that they're about, and proved.stet checks that. Values are in
-// units of the smallest positive float.
+// `fraction_bits` and `infinite_rank` with the code that they're about, and proved.stet checks
+// those by what 1 is worth. Values are in units of the smallest positive float.
 import big { power }
 import ./ranks { Ranked }
 
@@ -13,6 +13,11 @@ pub spec fn magnitude_of<T: Ranked>(bits: Int) -> Int {
   leading_one = 1 << T.fraction_bits
   (exponent, fraction) = (bits / leading_one, bits % leading_one)
   if exponent == 0 { fraction } else { (leading_one + fraction) * power(2, exponent - 1) }
+}
+
+// What the float 1 is worth.
+pub spec fn one<T: Ranked>() -> Int {
+  power(2, T.infinite_rank / (2 << T.fraction_bits) - 1 + T.fraction_bits)
 }
 
 // The distance from the float with this rank to the next one.

@@ -10,13 +10,6 @@ proof fn first_k_is_least<T: Ranked>(line: Line, rank: Int, k: Int) {
     == (2 * (line.origin + k * line.stride) >= threshold_of<T>(rank, line.denominator))
 }
 
-proof fn ceiling_by_magnitude(n: Int, divisor: Int) {
-  require n >= 0, divisor > 0
-
-  claim ceiling(n, divisor) == n / divisor + Int(n % divisor != 0)
-  claim ceiling(-n, divisor) == -(n / divisor)
-}
-
 pub proof fn first_k_increases<T: Ranked>(line: Line, low: Int, high: Int) {
   require line.stride > 0, line.denominator > 0, low <= high
 

@@ -8,7 +8,7 @@ proof fn dividing_by_gcd_reduces(a: Int, b: Int) {
   spec common = gcd(a, b)
   claim is_reduced(b / common, a / common)
 
-  prove every factor: Factor {
+  prove every factor: Whole {
     if factor.value > 1 and (a / common) % factor.value == 0 { (b / common) % factor.value != 0 }
   } by {
     no_factor_is_left(a, b, factor.value)
