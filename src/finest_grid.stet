@@ -103,13 +103,13 @@ pub spec fn multiples_between(low: Int, high: Int, step: Int) -> Int {
 pub fn FinestGrid.step(self) -> Rank {
   claim value_of<T>(result) == @step_value() and 0 < result < T.infinite_rank
   claim every rank in @span.first..@span.last { gap_after<T>(rank) <= value_of<T>(result) } by {
-    widest_gap_is_at_an_end<T>(@span.first, @span.last, rank, @scale)
+    widest_gap_is_at_an_end<T>(@span.first, @span.last, rank)
   }
 
   claim value_of<T>(result) == gap_after<T>(@span.first)
     or value_of<T>(result) == gap_after<T>(@span.last - 1)
 
-  proof widest_gap_is_at_an_end<T>(@span.first, @span.last, @span.first, @scale)
+  proof widest_gap_is_at_an_end<T>(@span.first, @span.last, @span.first)
   proof steps_give_value<T>(1, @scale)
   rank_of_steps<T>(1, @scale)
 }

@@ -14,7 +14,7 @@ import ./rounding {
 }
 import ./spacing { exact_value, scale_of_one, widest_gap_is_at_an_end, widest_scale }
 import ./span { Span }
-import ./values { gap_after, gaps_double, magnitude_of, value_of, values_increase }
+import ./values { gap_after, gap_scale, gaps_double, value_of, values_increase, widest_gap_scale }
 
 // A step is a numerator and a denominator.
 pub type Layout = step(u64, u64) | parts(u64)
@@ -103,12 +103,7 @@ pub spec fn Marks.are_coarse(self) -> Bool {
   @span.first < @span.last and @line().stride >= @widest_gap() * @line().denominator
 }
 
-pub spec fn Marks.widest_gap(self) -> Int { power(2, @scale()) }
-
-// The same as `widest_scale`, which proofs can't call for a format that they know nothing of.
-spec fn Marks.scale(self) -> Int {
-  max((max(-@span.first, @span.last) - 1) / (1 << T.fraction_bits) - 1, 0)
-}
+pub spec fn Marks.widest_gap(self) -> Int { power(2, widest_gap_scale<T>(@span.first, @span.last)) }
 
 // The least k whose mark rounds to this rank or a higher one.
 pub fn Marks.first_reaching(self, rank: Rank) -> Integer {

@@ -5,7 +5,7 @@ part proofs/spacing
 
 import big { Integer, exponents_add, power, power_of_two_is_monotonic, power_of_two_is_shift }
 import ./ranks { Rank, Ranked }
-import ./values { gap_after, gaps_double, magnitude_of, value_of }
+import ./values { gap_after, gap_scale, gaps_double, magnitude_of, value_of, widest_gap_scale }
 
 // The limit is the scale of the gaps between the largest F64s.
 pub type Scale = Int where 0 <= it <= 2045

@@ -23,11 +23,22 @@ pub spec fn one<T: Ranked>() -> Int {
 // The distance from the float with this rank to the next one.
 pub spec fn gap_after<T: Ranked>(rank: Int) -> Int { value_of<T>(rank + 1) - value_of<T>(rank) }
 
-// The gaps double with each exponent but the first, and they're the same on both sides of zero.
-pub proof fn gaps_double<T: Ranked>(rank: Int) {
-  spec bits = max(rank, -rank - 1)
-  claim gap_after<T>(rank) == power(2, bits / (1 << T.fraction_bits) - 1)
+// `gap_after` is 2^scale for this scale. The gaps double with each exponent but the first, and
+// they're the same on both sides of zero.
+pub spec fn gap_scale<T: Ranked>(rank: Int) -> Int {
+  max(max(rank, -rank - 1) / (1 << T.fraction_bits) - 1, 0)
+}
 
+// The scale of the widest gap from `low` to `high`, which is at the end that's further from zero.
+pub spec fn widest_gap_scale<T: Ranked>(low: Int, high: Int) -> Int {
+  gap_scale<T>(max(-low, high) - 1)
+}
+
+pub proof fn gaps_double<T: Ranked>(rank: Int) {
+  claim gap_after<T>(rank) == power(2, gap_scale<T>(rank))
+
+  // A gap below zero is the mirror image of one above it, so only magnitudes are left to compare.
+  spec bits = max(rank, -rank - 1)
   prove gap_after<T>(rank) == magnitude_of<T>(bits + 1) - magnitude_of<T>(bits)
 }
 

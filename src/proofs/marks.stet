@@ -46,11 +46,11 @@ proof fn coarse_for_every_gap<T: Ranked>(marks: Marks<T>) {
   claim marks.are_coarse()
     == every rank in first..last { line.stride >= gap_after<T>(rank) * line.denominator }
 
-  widest_gap_is_at_an_end<T>(first, last, first, marks.scale())
+  widest_gap_is_at_an_end<T>(first, last, first)
   prove every rank in first..last {
     gap_after<T>(rank) * line.denominator <= marks.widest_gap() * line.denominator
   } by {
-    widest_gap_is_at_an_end<T>(first, last, rank, marks.scale())
+    widest_gap_is_at_an_end<T>(first, last, rank)
   }
 }
 
@@ -115,15 +115,14 @@ pub proof fn one_mark_at_most<T: Ranked>(marks: Marks<T>, rank: Int) {
   spec line = marks.line()
   claim first_k<T>(line, rank + 1) <= first_k<T>(line, rank) + 1
 
-  spec scale = marks.scale()
-  spec gap = power(2, scale)
+  spec gap = marks.widest_gap()
   spec d = line.denominator
   spec k = first_k<T>(line, rank)
   first_k_is_least<T>(line, rank, k)
   first_k_is_least<T>(line, rank + 1, k + 1)
   threshold_is_in_its_gap<T>(rank + 1, d)
-  widest_gap_is_at_an_end<T>(marks.span.first, marks.span.last, rank - 1, scale)
-  widest_gap_is_at_an_end<T>(marks.span.first, marks.span.last, rank, scale)
+  widest_gap_is_at_an_end<T>(marks.span.first, marks.span.last, rank - 1)
+  widest_gap_is_at_an_end<T>(marks.span.first, marks.span.last, rank)
   if line.stride == gap * d and value_of<T>(rank + 1) * d - value_of<T>(rank) * d == gap * d {
     spec first = origin_in_gaps(marks)
     spec steps = multiple_of_its_gap<T>(rank)
@@ -146,8 +145,7 @@ spec fn multiple_of_its_gap<T: Ranked>(rank: Int) -> Int {
 
   claim value_of<T>(rank) == result * gap_after<T>(rank) by { gaps_double<T>(rank) }
 
-  spec scale = max(max(rank, -rank - 1) / (1 << T.fraction_bits) - 1, 0)
-  rank.sign() * (rank.abs() - (scale << T.fraction_bits))
+  rank.sign() * (rank.abs() - (gap_scale<T>(rank) << T.fraction_bits))
 }
 
 // Marks that are just the widest gap apart start from a multiple of it. By parts, that's because
@@ -162,7 +160,7 @@ spec fn origin_in_gaps<T: Ranked>(marks: Marks<T>) -> Int {
 
   :parts(n) = marks.layout else return 0
   Span { low, high, first, last } = marks.span
-  scale = marks.scale()
+  scale = widest_gap_scale<T>(first, last)
   prove value_of<T>(high) - value_of<T>(low) == power(2, scale) * n
   if -first > last { far_end_in_gaps<T>(low, scale) } else { far_end_in_gaps<T>(high, scale) - n }
 }
@@ -174,7 +172,7 @@ spec fn far_end_in_gaps<T: Ranked>(rank: Int, scale: Int) -> Int {
 
   claim value_of<T>(rank) == result * power(2, scale)
 
-  own_scale = max(max(rank, -rank - 1) / (1 << T.fraction_bits) - 1, 0)
+  own_scale = gap_scale<T>(rank)
   proof gaps_double<T>(rank)
   proof exponents_add(2, own_scale - scale, scale)
   multiple_of_its_gap<T>(rank) * power(2, own_scale - scale)
@@ -188,7 +186,7 @@ pub proof fn first_k_is_small<T: Ranked>(marks: Marks<T>, rank: Int) {
   spec line = marks.line()
   claim first_k<T>(line, rank).abs() <= 1 << 56
 
-  spec scale = marks.scale()
+  spec scale = widest_gap_scale<T>(marks.span.first, marks.span.last)
   spec d = line.denominator
   is_few_strides<T>(rank - 1, scale, d, line.stride)
   is_few_strides<T>(rank, scale, d, line.stride)

@@ -47,14 +47,15 @@ proof fn shift_divides(n: Int, shift: Int) {
   power_of_two_is_shift(min(shift, 63))
 }
 
-// The widest gap between `low` and `high` is at the end that's further from zero.
-pub proof fn widest_gap_is_at_an_end<T: Ranked>(low: Int, high: Int, rank: Int, scale: Int) {
-  require low <= rank < high, scale == max((max(-low, high) - 1) / (1 << T.fraction_bits) - 1, 0)
+// No gap between `low` and `high` is wider than the one at the end that's further from zero.
+pub proof fn widest_gap_is_at_an_end<T: Ranked>(low: Int, high: Int, rank: Int) {
+  require low <= rank < high
 
-  claim gap_after<T>(rank) <= power(2, scale)
-  claim gap_after<T>(if -low > high { low } else { high - 1 }) == power(2, scale)
+  spec widest = power(2, widest_gap_scale<T>(low, high))
+  claim gap_after<T>(rank) <= widest
+  claim gap_after<T>(if -low > high { low } else { high - 1 }) == widest
 
   gaps_double<T>(low)
   gaps_double<T>(high - 1)  // Either end may have the widest gap.
-  power_of_two_is_monotonic(max(rank, -rank - 1) / (1 << T.fraction_bits) - 1, scale)
+  power_of_two_is_monotonic(gap_scale<T>(rank), widest_gap_scale<T>(low, high))
 }
