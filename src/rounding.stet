@@ -25,6 +25,7 @@ pub spec fn threshold_of<T: Ranked>(rank: Int, d: Int) -> Int {
   (value_of<T>(rank - 1) + value_of<T>(rank)) * d + Int(rank % 2 != 0)
 }
 
+// This turns the distances in `rounds_to` into two plain comparisons, which other proofs work with.
 pub proof fn rounds_between_thresholds<T: Ranked>(n: Int, d: Int, rank: Int) {
   require d > 0, rank.abs() <= T.infinite_rank
 
@@ -37,6 +38,7 @@ pub proof fn rounds_between_thresholds<T: Ranked>(n: Int, d: Int, rank: Int) {
   threshold_is_in_its_gap<T>(rank + 1, d)
 }
 
+// A threshold is the middle of the gap below its float, plus 1 if that float would lose a tie.
 pub proof fn threshold_is_in_its_gap<T: Ranked>(rank: Int, d: Int) {
   require d > 0
 
@@ -63,7 +65,8 @@ pub proof fn thresholds_increase<T: Ranked>(low: Int, high: Int, d: Int) {
 pub proof fn rounding_is_symmetric<T: Ranked>(n: Int, d: Int, rank: Int) {
   claim rounds_to<T>(-n, d, -rank) == rounds_to<T>(n, d, rank)
 
-  // The two neighbors change places.
+  // `rounds_to` compares a float with both of its neighbors. Negating everything keeps each
+  // distance and whether the rank is even, but it swaps the neighbor below with the one above.
   prove beats<T>(-n, d, -rank, -rank - 1) == beats<T>(n, d, rank, rank + 1)
-  prove beats<T>(-n, d, -rank, -rank + 1) == beats<T>(n, d, rank, rank - 1)  // And vice versa.
+    and beats<T>(-n, d, -rank, -rank + 1) == beats<T>(n, d, rank, rank - 1)
 }

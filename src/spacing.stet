@@ -72,7 +72,7 @@ pub fn exact_value<T: Ranked>(rank: Rank) -> Integer {
 
   scale = scale_above<T>(min(rank.abs(), T.infinite_rank - 1))
 
-  // Without this step, the proof takes some 20 seconds.
+  // The float is its significand times 2^scale. Saying so saves the prover a long search.
   proof significand_gives_value<T>(rank, scale)
   Integer.from_int(significand_of<T>(rank, scale)).shl(scale)
 }

@@ -51,7 +51,9 @@ pub proof fn values_increase<T: Ranked>(low: Int, high: Int) {
 
   if low < high {
     values_increase<T>(low, high - 1)
-    gaps_double<T>(high - 1)  // The last gap is a power of two, so it's at least 1.
+
+    // One more rank has to add at least 1, and it does, since its gap is a power of two.
+    gaps_double<T>(high - 1)
   }
 }
 

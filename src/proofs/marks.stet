@@ -31,6 +31,7 @@ pub proof fn marks_of_a_float<T: Ranked>(line: Line, k: Int, rank: Int) {
   rounds_between_thresholds<T>(line.origin + k * line.stride, line.denominator, rank)
 }
 
+// A line can be divided by its denominator, and by its stride if its marks are apart.
 pub proof fn line_is_sound<T: Ranked>(marks: Marks<T>) {
   claim marks.line().denominator > 0 and marks.line().stride >= 0
   claim (marks.line().stride > 0) == marks.are_apart()
@@ -38,6 +39,7 @@ pub proof fn line_is_sound<T: Ranked>(marks: Marks<T>) {
   values_increase<T>(marks.span.low, marks.span.high)
 }
 
+// To compare the spacing with the widest gap is to compare it with every gap.
 proof fn coarse_for_every_gap<T: Ranked>(marks: Marks<T>) {
   require marks.span.first < marks.span.last
 
@@ -81,12 +83,14 @@ pub proof fn hit_by_its_run<T: Ranked>(marks: Marks<T>, rank: Int) {
   }
 }
 
+// Gives the prover the mark that `is_hit` asks for.
 proof fn hit_by<T: Ranked>(line: Line, k: Whole, rank: Int) {
   require line.has(k.value), mark_rounds_to<T>(line, k.value, rank)
 
   claim is_hit<T>(line, rank)
 }
 
+// By parts, marks 0 and n are the two ends, so a run of marks can't lie wholly outside 0..=n.
 proof fn ends_are_marks<T: Ranked>(line: Line, low: Int, high: Int, n: Int) {
   require n > 0, line == line_by_parts<T>(low, high, n), line.stride > 0
 
@@ -104,7 +108,9 @@ proof fn a_lone_end_is_hit<T: Ranked>(rank: Int, n: Int) {
 
   threshold_is_in_its_gap<T>(rank, n)
   threshold_is_in_its_gap<T>(rank + 1, n)
-  hit_by<T>(line, Whole { value: 0 }, rank)  // Mark 0 is the end itself.
+
+  // `is_hit` asks for some mark that rounds to the float, and mark 0 is that float itself.
+  hit_by<T>(line, Whole { value: 0 }, rank)
 }
 
 // Two marks can't round to a float whose gaps are at most their spacing. They could if both were
@@ -123,12 +129,14 @@ pub proof fn one_mark_at_most<T: Ranked>(marks: Marks<T>, rank: Int) {
   threshold_is_in_its_gap<T>(rank + 1, d)
   widest_gap_is_at_an_end<T>(marks.span.first, marks.span.last, rank - 1)
   widest_gap_is_at_an_end<T>(marks.span.first, marks.span.last, rank)
+
+  // The two marks could only both fit if they were the ties on each side, a widest gap apart.
   if line.stride == gap * d and value_of<T>(rank + 1) * d - value_of<T>(rank) * d == gap * d {
     spec first = origin_in_gaps(marks)
     spec steps = multiple_of_its_gap<T>(rank)
     never_midway(first + k - steps, line.stride)
 
-    // So mark k isn't the tie below the float.
+    // Mark k and the float are whole strides apart, so it isn't the tie half a stride below it.
     prove 2 * (line.origin + k * line.stride) != 2 * value_of<T>(rank) * d - line.stride
   }
 }
@@ -165,6 +173,7 @@ spec fn origin_in_gaps<T: Ranked>(marks: Marks<T>) -> Int {
   if -first > last { far_end_in_gaps<T>(low, scale) } else { far_end_in_gaps<T>(high, scale) - n }
 }
 
+// A float whose own gap is at least 2^scale is a multiple of that, and this is which one.
 spec fn far_end_in_gaps<T: Ranked>(rank: Int, scale: Int) -> Int {
   opaque
 
@@ -195,6 +204,7 @@ pub proof fn first_k_is_small<T: Ranked>(marks: Marks<T>, rank: Int) {
   first_k_is_least<T>(line, rank, -(1 << 56))
 }
 
+// If no gap between a float and zero is over two strides wide, it's within 2^54 strides of zero.
 proof fn is_few_strides<T: Ranked>(rank: Int, scale: Int, d: Int, stride: Int) {
   require scale >= 0, d > 0, stride >= power(2, scale) * d
   require rank.abs() <= (scale + 3) << T.fraction_bits

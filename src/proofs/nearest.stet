@@ -24,6 +24,8 @@ proof fn two_divisions(n: Int, d: Int, gap: Int) {
   claim (2 * n == half_gaps * gap * d) == (2 * n % d == 0 and 2 * n / d % gap == 0)
 }
 
+// A number whose scale is too large for any float is at least the power of two that infinity stands
+// for.
 proof fn overflows<T: Ranked>(n: Int, d: Int, scale: Int) {
   require n >= 0, d > 0, scale + 2 > T.infinite_rank >> T.fraction_bits
   require 2 * n / d / power(2, scale) >= 2 << T.fraction_bits
@@ -36,6 +38,7 @@ proof fn overflows<T: Ranked>(n: Int, d: Int, scale: Int) {
   prove value_of<T>(T.infinite_rank) == (1 << T.fraction_bits) * power(2, least_scale)
 }
 
+// The last digit of `half_gaps` says which side of its gap a number rounds to, unless it's a tie.
 proof fn rounds_to_a_side<T: Ranked>(n: Int, d: Int, scale: Scale, half_gaps: Int, below: Int) {
   require n >= 0, d > 0, scale + 2 <= T.infinite_rank >> T.fraction_bits
   require half_gaps == 2 * n / d / power(2, scale), 0 <= half_gaps < 4 << T.fraction_bits
@@ -63,7 +66,12 @@ proof fn rounds_to_a_side<T: Ranked>(n: Int, d: Int, scale: Scale, half_gaps: In
     half_gaps * gap * d == low + high and (half_gaps + 1) * gap * d == 2 * high
   }
 
+  // A number in this gap is past the middle of the gap below, and short of that of the gap above.
+  // So it can't round to any float but this gap's two.
   threshold_is_in_its_gap<T>(below, d)
   threshold_is_in_its_gap<T>(below + 2, d)
-  rounds_between_thresholds<T>(n, d, below)  // So the half that it's in settles the side.
+
+  // The claim is about distances, and the steps above are about halves of the gap. This joins them:
+  // the number rounds to `below` just if it's short of the middle, or on it and `below` is even.
+  rounds_between_thresholds<T>(n, d, below)
 }

@@ -56,6 +56,10 @@ pub proof fn widest_gap_is_at_an_end<T: Ranked>(low: Int, high: Int, rank: Int) 
   claim gap_after<T>(if -low > high { low } else { high - 1 }) == widest
 
   gaps_double<T>(low)
-  gaps_double<T>(high - 1)  // Either end may have the widest gap.
+
+  // The end that's further from zero may be the high one, so the last gap's size is needed too.
+  gaps_double<T>(high - 1)
+
+  // And a gap that's nearer to zero has a scale that's no greater.
   power_of_two_is_monotonic(gap_scale<T>(rank), widest_gap_scale<T>(low, high))
 }
