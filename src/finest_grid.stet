@@ -35,6 +35,8 @@ pub fn FinestGrid.new(span: Span<T>) -> FinestGrid<T> {
   scale = widest_scale<T>(span.first, span.last)
   first_point = ceiling_steps<T>(span.first, scale)
   points = Choice.new(u64(floor_steps<T>(span.last, scale) - first_point + 1))
+
+  // No multiple of the step is missed above the highest point, nor, by mirroring, below the lowest.
   proof floor_steps_divides<T>(span.last, scale)
   proof floor_steps_divides<T>(-span.first, scale)
   FinestGrid { span, scale, first_point, points }

@@ -51,17 +51,23 @@ proof fn rounds_to_a_side<T: Ranked>(n: Int, d: Int, scale: Scale, half_gaps: In
 
   spec gap = power(2, scale)
   two_divisions(n, d, gap)
+
+  // The next float has the same scale, even if it's the first with the next exponent.
   significand_gives_value<T>(below + 1, scale)
+
+  // So the floats on each side of the number are whole numbers of this gap.
   prove value_of<T>(below) == half_gaps / 2 * gap
-  prove value_of<T>(below + 1) == (half_gaps / 2 + 1) * gap
+    and value_of<T>(below + 1) == (half_gaps / 2 + 1) * gap
+
   spec low = value_of<T>(below) * d
   spec high = value_of<T>(below + 1) * d
 
-  // An even count of half gaps is in the low half of the gap, and an odd one in the high half.
+  // An even count of half gaps is in the low half of the gap, from `low` to the middle.
   prove if half_gaps % 2 == 0 {
     half_gaps * gap * d == 2 * low and (half_gaps + 1) * gap * d == low + high
   }
 
+  // An odd count is in the high half, from the middle to `high`.
   prove if half_gaps % 2 == 1 {
     half_gaps * gap * d == low + high and (half_gaps + 1) * gap * d == 2 * high
   }
